@@ -1,0 +1,20 @@
+// The part of the station that's awake. All its reasoning and speech start from a Mind, which
+// holds nothing from a dark bank.
+import ./facts { Fact, Topic }
+import ./sky { Bank, Light }
+
+pub data Memory { fact: Fact, bank: Bank }
+
+pub data Mind { light: Light, memories: List<Memory> }
+
+pub fn Mind.knows(self, fact: Fact) -> Bool { @memories.any(memory => memory.fact == fact) }
+
+// The first lit copy of this fact.
+pub fn Mind.find(self, fact: Fact) -> Memory? {
+  @memories.first_where(memory => memory.fact == fact)
+}
+
+// One copy of each lit fact on this topic, in the story's order.
+pub fn Mind.recall(self, topic: Topic) -> List<Memory> {
+  Fact.all.filter(fact => fact.topic == topic).filter_map(fact => @find(fact))
+}
