@@ -1,6 +1,7 @@
 // The station's six banks, lit and dark, and its place in the tumble.
 import ./facts { Fact }
 import ./mind { Memory, Mind }
+import ./reason { Conclusion, Prompt }
 import ./sky { Light }
 
 pub type Station { pub readonly light: Light, pub readonly memories: List<Memory> }
@@ -15,3 +16,11 @@ pub fn Station.mind(self) -> Mind {
 }
 
 pub fn Station.turn(edit self) { @light = @light.next() }
+
+// Draws what follows from this prompt, and stores it in the brightest bank.
+pub fn Station.hear(edit self, prompt: Prompt) -> List<Conclusion> {
+  conclusions = reason.conclude(@mind(), prompt)
+  bank = @light.brightest
+  @memories.append(conclusions.map(conclusion => Memory { fact: conclusion.fact, bank }))
+  conclusions
+}

@@ -1,0 +1,67 @@
+// How the lit banks, and the one line that the pilot has just said, lead to conclusions.
+import ./facts { Fact, Topic }
+import ./mind { Memory, Mind }
+import ./sky { Bank }
+
+pub type Prompt = ask(Topic) | repeat(Fact)
+
+pub type Source = said | lit(Bank)
+pub data Premise { fact: Fact, source: Source }
+pub data Conclusion { fact: Fact, premises: List<Premise> }
+
+// Where the station has this fact from at the moment, if it has it at all.
+fn source_of(mind: Mind, prompt: Prompt, fact: Fact) -> Source? {
+  if prompt == :repeat(fact) { return :said }
+  memory = try mind.find(fact)
+  :lit(memory.bank)
+}
+
+fn has_in_mind(mind: Mind, prompt: Prompt, fact: Fact) -> Bool {
+  prompt == :repeat(fact) or mind.knows(fact)
+}
+
+// Those of the fact's premises that are in mind.
+fn premises_in_mind(mind: Mind, prompt: Prompt, fact: Fact) -> List<Premise> {
+  fact.premises().filter_map(premise => {
+    source_of(mind, prompt, premise).map(source => Premise { fact: premise, source })
+  })
+}
+
+// The station thinks only about what the pilot brings up. Otherwise mere waiting would spread every
+// conclusion to every bank.
+fn brings_up(prompt: Prompt, fact: Fact) -> Bool {
+  match prompt {
+    :ask(topic) => fact != :cleared and fact.topic == topic
+    :repeat(said) => fact != :cleared and fact.premises().has(said)
+  }
+}
+
+// A repeated premise draws a sound conclusion again for any bank that lacks it, even while another
+// copy is lit. That's why a conclusion in the wrong bank is never a dead end.
+fn is_worth_storing(mind: Mind, prompt: Prompt, fact: Fact) -> Bool {
+  if prompt is :repeat(_) and not fact.is_fear() {
+    not mind.memories.has(Memory { fact, bank: mind.light.brightest })
+  } else {
+    not mind.knows(fact)
+  }
+}
+
+fn follows(mind: Mind, prompt: Prompt, fact: Fact) -> Bool {
+  fact.is_conclusion()
+    and brings_up(prompt, fact)
+    and is_worth_storing(mind, prompt, fact)
+    and fact.premises().all(premise => has_in_mind(mind, prompt, premise))
+}
+
+// A fear doesn't arise while its answer is in mind, or is being worked out in the same breath.
+fn is_headed_off(mind: Mind, prompt: Prompt, fact: Fact) -> Bool {
+  fact.answer() is some(answer)
+    and (has_in_mind(mind, prompt, answer) or follows(mind, prompt, answer))
+}
+
+// Takes a single step: no conclusion is a premise of another in the same reply.
+pub fn conclude(mind: Mind, prompt: Prompt) -> List<Conclusion> {
+  Fact.all
+    .filter(fact => follows(mind, prompt, fact) and not is_headed_off(mind, prompt, fact))
+    .map(fact => Conclusion { fact, premises: premises_in_mind(mind, prompt, fact) })
+}
