@@ -9,6 +9,8 @@ pub data Mind { light: Light, memories: List<Memory> }
 
 pub fn Mind.knows(self, fact: Fact) -> Bool { @memories.any(memory => memory.fact == fact) }
 
+pub fn Mind.holds(self, fact: Fact, bank: Bank) -> Bool { @memories.has(Memory { fact, bank }) }
+
 // The first lit copy of this fact.
 pub fn Mind.find(self, fact: Fact) -> Memory? {
   @memories.first_where(memory => memory.fact == fact)
@@ -17,4 +19,9 @@ pub fn Mind.find(self, fact: Fact) -> Memory? {
 // One copy of each lit fact on this topic, in the story's order.
 pub fn Mind.recall(self, topic: Topic) -> List<Memory> {
   Fact.all.filter(fact => fact.topic == topic).filter_map(fact => @find(fact))
+}
+
+// The lit fears whose answers aren't lit. Any one of them keeps the berth shut.
+pub fn Mind.open_fears(self) -> List<Memory> {
+  @memories.filter(memory => memory.fact.answer() is some(answer) and not @knows(answer))
 }

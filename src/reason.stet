@@ -3,11 +3,14 @@ import ./facts { Fact, Topic }
 import ./mind { Memory, Mind }
 import ./sky { Bank }
 
-pub type Prompt = ask(Topic) | repeat(Fact)
+pub type Prompt = ask(Topic) | repeat(Fact) | dock
 
 pub type Source = said | lit(Bank)
 pub data Premise { fact: Fact, source: Source }
 pub data Conclusion { fact: Fact, premises: List<Premise> }
+
+// An argument that the station can't finish, with the premises that it has and those that it lacks.
+pub data Hunch { known: List<Premise>, lacking: List<Fact> }
 
 // Where the station has this fact from at the moment, if it has it at all.
 fn source_of(mind: Mind, prompt: Prompt, fact: Fact) -> Source? {
@@ -33,23 +36,24 @@ fn brings_up(prompt: Prompt, fact: Fact) -> Bool {
   match prompt {
     :ask(topic) => fact != :cleared and fact.topic == topic
     :repeat(said) => fact != :cleared and fact.premises().has(said)
+    :dock => fact == :cleared
   }
 }
 
 // A repeated premise draws a sound conclusion again for any bank that lacks it, even while another
 // copy is lit. That's why a conclusion in the wrong bank is never a dead end.
-fn is_worth_storing(mind: Mind, prompt: Prompt, fact: Fact) -> Bool {
-  if prompt is :repeat(_) and not fact.is_fear() {
-    not mind.memories.has(Memory { fact, bank: mind.light.brightest })
-  } else {
-    not mind.knows(fact)
+fn is_worth_drawing(mind: Mind, prompt: Prompt, fact: Fact) -> Bool {
+  match prompt {
+    :repeat(_) if not fact.is_fear() => not mind.holds(fact, mind.light.brightest)
+    :repeat(_) | :ask(_) => not mind.knows(fact)
+    :dock => mind.open_fears().is_empty()
   }
 }
 
 fn follows(mind: Mind, prompt: Prompt, fact: Fact) -> Bool {
   fact.is_conclusion()
     and brings_up(prompt, fact)
-    and is_worth_storing(mind, prompt, fact)
+    and is_worth_drawing(mind, prompt, fact)
     and fact.premises().all(premise => has_in_mind(mind, prompt, premise))
 }
 
@@ -64,4 +68,18 @@ pub fn conclude(mind: Mind, prompt: Prompt) -> List<Conclusion> {
   Fact.all
     .filter(fact => follows(mind, prompt, fact) and not is_headed_off(mind, prompt, fact))
     .map(fact => Conclusion { fact, premises: premises_in_mind(mind, prompt, fact) })
+}
+
+// The sound arguments that this prompt begins but can't finish. They tell the player what to look
+// for. A question has none, since it offers no premise.
+pub fn hunches(mind: Mind, prompt: Prompt) -> List<Hunch> {
+  if prompt is :ask(_) { return [] }
+
+  Fact.all
+    .filter(fact => brings_up(prompt, fact) and not fact.is_fear() and not mind.knows(fact))
+    .map(fact => Hunch {
+      known: premises_in_mind(mind, prompt, fact),
+      lacking: fact.premises().filter(premise => not has_in_mind(mind, prompt, premise)),
+    })
+    .filter(hunch => not hunch.lacking.is_empty())
 }

@@ -1,5 +1,5 @@
 import ./facts { Topic }
-import ./reason { Premise }
+import ./reason { Hunch, Premise }
 import ./sky { Bank }
 
 fn Station.turn_to(edit self, light: Light) {
@@ -87,4 +87,53 @@ test "a fear arises only while its answer is out of mind" {
   expect station.draws(:curious, :repeat(:child)) == [:grown]
   expect station.draws(:fond, :repeat(:face)) == [:tamsin]
   expect station.draws(:solemn, :repeat(:face)) == [:impostor]
+}
+
+// Leaves all that docking needs in NAMES and PROCEDURE.
+fn convinced_station() -> Station {
+  var station = Station()
+  expect station.draws(:fond, :repeat(:years)) == [:grown]
+  expect station.draws(:fond, :repeat(:face)) == [:tamsin]
+  expect station.draws(:wary, :repeat(:roster)) == [:missing]
+  expect station.draws(:wary, :repeat(:missing)) == [:escaped]
+  expect station.draws(:wary, :repeat(:burn)) == [:shield]
+  expect station.draws(:solemn, :repeat(:tamsin)) == [:survived]
+  expect station.draws(:solemn, :repeat(:survived)) == [:berth_free, :saved]
+  station
+}
+
+test "it clears you only in a light that wakes the whole argument" {
+  light = each(Light.all)
+  var station = convinced_station()
+  expect (station.draws(light, :dock) == [:cleared]) == (light is :solemn | :motherly)
+}
+
+test "repeating a premise of the clearance isn't asking to dock" {
+  var station = convinced_station()
+  expect station.draws(:solemn, :repeat(:rule)) == []
+  expect station.draws(:solemn, :ask(:docking)) == []
+}
+
+test "a fear keeps the berth shut until it's dark or answered" {
+  var station = convinced_station()
+  expect station.draws(:mourning, :repeat(:escaped)) == [:survived, :abandoned]
+  expect station.draws(:solemn, :dock) == []
+  expect station.draws(:motherly, :dock) == [:cleared]
+
+  expect station.draws(:wary, :repeat(:dish)) == [:deaf]
+  expect station.draws(:solemn, :dock) == [:cleared]
+  expect station.banks_with(:abandoned) == [:grief]
+}
+
+test "a hunch says which premises are lacking" {
+  mind = Station().mind()
+  expect reason.hunches(mind, :dock) == [
+    Hunch {
+      known: [Premise { fact: :rule, source: :lit(:procedure) }],
+      lacking: [:tamsin, :berth_free, :saved],
+    },
+  ]
+
+  expect reason.hunches(mind, :repeat(:scar)).map(hunch => hunch.lacking) == [[:grown]]
+  expect reason.hunches(mind, :repeat(:roster)) == []
 }
