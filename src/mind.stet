@@ -23,5 +23,10 @@ pub fn Mind.recall(self, topic: Topic) -> List<Memory> {
 
 // The lit fears whose answers aren't lit. Any one of them keeps the berth shut.
 pub fn Mind.open_fears(self) -> List<Memory> {
+  claim result.is_empty()
+    == ((@knows(:grown) or not @knows(:impostor))
+      and (@knows(:escaped) or not @knows(:killed))
+      and (@knows(:deaf) or not @knows(:abandoned)))
+
   @memories.filter(memory => memory.fact.answer() is some(answer) and not @knows(answer))
 }

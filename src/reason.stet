@@ -23,8 +23,20 @@ fn has_in_mind(mind: Mind, prompt: Prompt, fact: Fact) -> Bool {
   prompt == :repeat(fact) or mind.knows(fact)
 }
 
+pub spec fn is_true_to_source(mind: Mind, prompt: Prompt, premise: Premise) -> Bool {
+  match premise.source {
+    :said => prompt == :repeat(premise.fact)
+    :lit(bank) => mind.memories.has(Memory { fact: premise.fact, bank })
+  }
+}
+
 // Those of the fact's premises that are in mind.
 fn premises_in_mind(mind: Mind, prompt: Prompt, fact: Fact) -> List<Premise> {
+  claim every premise in result { is_true_to_source(mind, prompt, premise) }
+  claim if fact.premises().all(premise => has_in_mind(mind, prompt, premise)) {
+    result.map(premise => premise.fact) == fact.premises()
+  }
+
   fact.premises().filter_map(premise => {
     source_of(mind, prompt, premise).map(source => Premise { fact: premise, source })
   })
@@ -65,6 +77,17 @@ fn is_headed_off(mind: Mind, prompt: Prompt, fact: Fact) -> Bool {
 
 // Takes a single step: no conclusion is a premise of another in the same reply.
 pub fn conclude(mind: Mind, prompt: Prompt) -> List<Conclusion> {
+  claim every drawn in result {
+    drawn.fact.is_conclusion()
+      and drawn.premises.map(premise => premise.fact) == drawn.fact.premises()
+  }
+
+  claim every drawn in result {
+    every premise in drawn.premises { is_true_to_source(mind, prompt, premise) }
+  }
+
+  claim result.any(drawn => drawn.fact == :cleared) == follows(mind, prompt, :cleared)
+
   Fact.all
     .filter(fact => follows(mind, prompt, fact) and not is_headed_off(mind, prompt, fact))
     .map(fact => Conclusion { fact, premises: premises_in_mind(mind, prompt, fact) })

@@ -1,10 +1,37 @@
 // The station's six banks, lit and dark, and its place in the tumble.
 import ./facts { Fact }
 import ./mind { Memory, Mind }
-import ./reason { Conclusion, Prompt }
+import ./reason { Conclusion, Premise, Prompt }
 import ./sky { Light }
 
 pub type Station { pub readonly light: Light, pub readonly memories: List<Memory> }
+  // No memory is ever erased, altered or moved, and only the brightest bank gains any.
+  claim every method {
+    (old @memories).size <= @memories.size
+      and @memories[..(old @memories).size] == old @memories
+      and @memories[(old @memories).size..].all(memory => memory.bank == (old @light).brightest)
+  }
+
+spec fn Station.is_awake(self, fact: Fact) -> Bool {
+  any memory in @memories { memory.fact == fact and @light.shines_on(memory.bank) }
+}
+
+spec fn Station.vouches_for(self, premise: Premise, prompt: Prompt) -> Bool {
+  match premise.source {
+    :said => prompt == :repeat(premise.fact)
+    :lit(bank) => @light.shines_on(bank) and @memories.has(Memory { fact: premise.fact, bank })
+  }
+}
+
+spec fn Station.is_convinced(self) -> Bool {
+  @is_awake(:rule)
+    and @is_awake(:tamsin)
+    and @is_awake(:berth_free)
+    and @is_awake(:saved)
+    and (@is_awake(:grown) or not @is_awake(:impostor))
+    and (@is_awake(:escaped) or not @is_awake(:killed))
+    and (@is_awake(:deaf) or not @is_awake(:abandoned))
+}
 
 pub fn Station.new() -> Station {
   memories = Fact.all.filter_map(fact => fact.origin().map(bank => Memory { fact, bank }))
@@ -12,14 +39,46 @@ pub fn Station.new() -> Station {
 }
 
 pub fn Station.mind(self) -> Mind {
+  // The mind has every memory of the lit banks, and nothing else.
+  claim result.light == @light
+  claim every memory: Memory {
+    result.memories.has(memory) == (@memories.has(memory) and @light.shines_on(memory.bank))
+  }
+
   Mind { light: @light, memories: @memories.filter(memory => @light.shines_on(memory.bank)) }
 }
 
-pub fn Station.turn(edit self) { @light = @light.next() }
+pub fn Station.turn(edit self) {
+  claim @light == (old @light).next() and @memories == old @memories
+
+  @light = @light.next()
+}
 
 // Draws what follows from this prompt, and stores it in the brightest bank.
 pub fn Station.hear(edit self, prompt: Prompt) -> List<Conclusion> {
-  conclusions = reason.conclude(@mind(), prompt)
+  // Each conclusion names all its premises, and each of those was just said, or was already in the
+  // lit bank that's named.
+  claim every conclusion in result {
+    conclusion.fact.is_conclusion()
+      and conclusion.premises.map(premise => premise.fact) == conclusion.fact.premises()
+  }
+
+  claim every conclusion in result {
+    every premise in conclusion.premises { (old self).vouches_for(premise, prompt) }
+  }
+
+  // It stores just what it concludes, and talking doesn't move the light.
+  claim @memories
+    == old @memories + result.map(drawn => Memory { fact: drawn.fact, bank: @light.brightest })
+  claim @light == old @light
+
+  // It clears the pilot if it's asked to while it's convinced, and at no other time.
+  claim result.any(drawn => drawn.fact == :cleared)
+    == (prompt is :dock and (old self).is_convinced())
+
+  awake = @mind()
+  prove every fact: Fact { awake.knows(fact) == @is_awake(fact) }
+  conclusions = reason.conclude(awake, prompt)
   bank = @light.brightest
   @memories.append(conclusions.map(conclusion => Memory { fact: conclusion.fact, bank }))
   conclusions
