@@ -1,0 +1,44 @@
+// The pilot's record of what the station has said. Only these statements can be repeated to it.
+import ./facts { Fact }
+import ./mind { Memory }
+import ./sky { Bank }
+import ./words
+
+// The banks are those that the pilot has heard the fact come from, or seen it stored in.
+pub data Note { fact: Fact, banks: List<Bank> }
+
+// A note's number is its place in the list, from 1, and never changes.
+pub type Notebook { pub readonly notes: List<Note> }
+
+pub fn Notebook.new() -> Notebook { Notebook { notes: [] } }
+
+pub fn Notebook.record(edit self, memory: Memory) {
+  match @notes.find_where(note => note.fact == memory.fact) {
+    some(at) => _ = @notes[at].banks.push_unique(memory.bank)
+    none => @notes.push(Note { fact: memory.fact, banks: [memory.bank] })
+  }
+}
+
+pub fn Notebook.number_of(self, fact: Fact) -> Int? {
+  @notes.find_where(note => note.fact == fact).map(at => at + 1)
+}
+
+pub fn Notebook.numbered(self, number: Int) -> Fact? {
+  if 1 <= number <= @notes.size { @notes[number - 1].fact } else { none }
+}
+
+// The noted facts whose statements have all of the phrase's keywords. A statement that's given in
+// full finds only itself, even if a longer one has the same words.
+pub fn Notebook.matching(self, phrase: [Text]) -> List<Fact> {
+  wanted = words.keywords(phrase)
+  if wanted.is_empty() { return [] }
+
+  var found = List<Fact>()
+  for note in @notes {
+    present = words.keywords(words.split(note.fact.statement))
+    if present == wanted { return [note.fact] }
+    if wanted.all(word => present.has(word)) { found.push(note.fact) }
+  }
+
+  found
+}

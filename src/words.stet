@@ -1,0 +1,27 @@
+// Splits what the player types into words that can be compared.
+
+// Lower case, without punctuation. A time such as 04:12 stays in one piece.
+pub fn split(text: Str) -> List<Text> {
+  var words = List<Text>(), word = ""
+  for byte in "{text.lower_ascii()} ".bytes {
+    is_in_time = byte == ':' and word.size > 0 and word.bytes.all(each => each.is_digit())
+    if byte.is_letter() or byte.is_digit() or is_in_time {
+      word.push(byte)
+    } else if not word.is_empty() {
+      words.push(replace(edit word, ""))
+    }
+  }
+
+  words
+}
+
+// Pronouns are here since a player may repeat "I opened lock four" as "you opened lock four".
+const fillers = split("a an the that about is are it i me my you your")
+
+// The words that tell one statement from another, with plurals made singular.
+pub fn keywords(words: [Text]) -> List<Text> {
+  words.filter(word => not fillers.has(word)).map(word => copy word.trim_suffix("s"))
+}
+
+expect split("At 04:12, I opened: lock-four!") == ["at", "04:12", "i", "opened", "lock", "four"]
+expect keywords(split("your empty cabins")) == ["empty", "cabin"]
