@@ -1,0 +1,119 @@
+// Works out what the player means by a line.
+import ./facts { Fact, Topic }
+import ./notebook { Notebook }
+import ./reason { Prompt }
+import ./sky { Bank, Light }
+import ./words
+
+pub type Command =
+  | talk(Prompt)
+  | hello
+  | wait(Until)
+  | why(Fact)
+  | notes
+  | sky
+  | help
+  | quit
+  | blank
+
+pub type Until = next_turn | light(Light) | brightest(Bank)
+
+// A line that isn't understood costs no turn.
+pub type Confusion =
+  | unknown_line
+  | unknown_topic
+  | unknown_wait
+  | not_in_notes
+  | several_numbers
+  | several_matches(List<Fact>)
+
+// The first row with a word of the question wins, so "what happened to the crew?" is about the
+// crew.
+table Cue | topic: Topic | words: Str {
+  boat    | :lifeboat    | "lifeboat boat cradle launch escape"
+  people  | :crew        | "crew everyone everybody anyone people they them family cabin cabins voices supper"
+  berth   | :docking     | "dock docking berth procedure procedures rule rules clearance"
+  past    | :storm       | "storm debris accident happened lock thrusters past long"
+  hull    | :station     | "station yourself kittiwake hull holes damage dish antenna call calls called"
+  name    | :pilot       | "me myself i pilot name tamsin oyelaran child face scar eyebrow"
+  you     | :station     | "you your"
+}
+
+const question_words = words.split("ask who what where when why how do does did is are was were")
+
+pub fn parse(line: Str, notebook: Notebook) -> Command {
+  typed = words.split(line)
+  match typed {
+    [] => if line.contains("?") { :help } else { :blank }
+    ["quit" | "exit" | "q"] => :quit
+    ["help" | "h"] => :help
+    ["notes" | "notebook" | "n"] => :notes
+    ["sky" | "chart"] => :sky
+    ["hello" | "hi" | "hail", ..] => :hello
+    ["wait" | "w", ..] => :wait(parse_until(typed[1..]))
+    ["why", number] if is_number(number) => :why(find_note(typed[1..], notebook))
+    ["tell", "me", ..] | ["ask", "me", _, ..] => :talk(:ask(find_topic(typed[2..])))
+    ["say" | "repeat" | "tell", ..] => :talk(:repeat(find_note(typed[1..], notebook)))
+    ["you", "said", ..] => :talk(:repeat(find_note(typed[2..], notebook)))
+    else => :talk(parse_speech(typed, line.trim().ends_with("?"), notebook))
+  }
+}
+
+// Reads a line that doesn't begin with a command: a request, a question or a statement.
+fn parse_speech(typed: [Text], has_question_mark: Bool, notebook: Notebook) -> Prompt {
+  is_question = typed.first() is some(first) and question_words.has(first)
+  if not is_question and is_request_to_dock(typed, notebook) { return :dock }
+  if is_question or has_question_mark { return :ask(find_topic(typed)) }
+  if typed is [only] and topic_of(typed) is some(topic) and not is_number(only) {
+    return :ask(topic)
+  }
+
+  :repeat(find_note(typed, notebook) catch :not_in_notes {
+    fail if typed.all(word => is_number(word)) {
+      Confusion.not_in_notes
+    } else {
+      Confusion.unknown_line
+    }
+  })
+}
+
+// "Crew may dock" is a statement, while "may I dock" is a request.
+fn is_request_to_dock(typed: [Text], notebook: Notebook) -> Bool {
+  typed.has("dock") and not (typed.has("crew") and notebook.matching(typed).size > 0)
+}
+
+fn topic_of(typed: [Text]) -> Topic? {
+  Cue.all.first_where(cue => words.split(cue.words).any(word => typed.has(word)))?.topic
+}
+
+fn find_topic(typed: [Text]) -> Topic { topic_of(typed) else fail Confusion.unknown_topic }
+
+fn is_number(word: Str) -> Bool { word.bytes.all(byte => byte.is_digit()) }
+
+fn find_note(phrase: [Text], notebook: Notebook) -> Fact {
+  if phrase is [word] and is_number(word) {
+    number = word.to_int() else fail Confusion.not_in_notes
+    return notebook.numbered(number) else fail Confusion.not_in_notes
+  }
+
+  if phrase.count(word => is_number(word)) > 1 { fail Confusion.several_numbers }
+
+  found = notebook.matching(phrase)
+  match found {
+    [] => fail Confusion.not_in_notes
+    [fact] => fact
+    else => fail Confusion.several_matches(found)
+  }
+}
+
+fn parse_until(typed: [Text]) -> Until {
+  match typed.filter(word => word is not "for" | "until" | "light") {
+    [] => :next_turn
+    [word] => {
+      if Bank.from_name(word) is some(bank) { return :brightest(bank) }
+      light = Light.all.first_where(light => word == light.name or word == "{light.number()}")
+      :light(light else fail Confusion.unknown_wait)
+    }
+    else => fail Confusion.unknown_wait
+  }
+}

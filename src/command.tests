@@ -1,0 +1,51 @@
+import ./mind { Memory }
+
+fn read(line: Str) -> Command {
+  var notebook = Notebook()
+  for fact in [Fact.cabins, Fact.muster, Fact.door, Fact.rule, Fact.child] {
+    notebook.record(Memory { fact, bank: :log })
+  }
+
+  parse(line, notebook)
+}
+
+test "questions find their topics" {
+  expect read(each("ask crew", "crew", "What happened to the crew?", "why did they leave"))
+    == :talk(:ask(:crew))
+  expect read(each("ask me", "ask about me", "Who am I?", "do you know me")) == :talk(:ask(:pilot))
+  expect read(each("who are you", "tell me about yourself")) == :talk(:ask(:station))
+  expect read(each("ask dock", "how do I dock?")) == :talk(:ask(:docking))
+  expect read("what happened?") == :talk(:ask(:storm))
+  expect read(each("ask", "ask about cheese", "cheese?")) fails :unknown_topic
+}
+
+test "every topic can be asked about by its name" {
+  topic = each(Topic.all)
+  expect read("ask {topic.name}") == :talk(:ask(topic))
+}
+
+test "a note is repeated by its number or its words" {
+  expect read(each("say 1", "1", " SAY  [1] ", "you said the cabins are empty", "empty cabins"))
+    == :talk(:repeat(:cabins))
+  expect read("say 04:12") == :talk(:repeat(:door))
+  expect read("crew may dock") == :talk(:repeat(:rule))
+  expect read("say lock four") fails :several_matches([:muster, :door])
+  expect read(each("say 1 and 2", "1 2")) fails :several_numbers
+}
+
+test "only what the station has said can be repeated" {
+  expect read(
+    each("say 6", "0", "say 99999999999999999999", "say the berth is open", "say")
+  ) fails :not_in_notes
+  expect read(each("I am Tamsin", "xyzzy")) fails :unknown_line
+}
+
+test "the other commands" {
+  expect read(each("dock", "May I dock?", "please let me dock")) == :talk(:dock)
+  expect read("wait") == :wait(:next_turn)
+  expect read(each("wait for 7", "wait until light 7", "wait for solemn")) == :wait(:light(:solemn))
+  expect read("wait for GRIEF") == :wait(:brightest(:grief))
+  expect read(each("wait for 0", "wait for 9", "wait for 1 2")) fails :unknown_wait
+  expect read("why 2") == :why(:muster)
+  expect read("?") == :help and read("  ") == :blank and read("Quit") == :quit
+}
