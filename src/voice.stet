@@ -1,0 +1,126 @@
+// Puts the station's replies into words. Like its reasoning, this sees only the lit banks.
+import ./facts { Fact, Topic }
+import ./manner
+import ./mind { Memory, Mind }
+import ./reason { Conclusion, Hunch, Premise, Prompt }
+import ./remarks
+
+pub type Line =
+  | speech(Text)
+  | recalled(Memory)
+  | premise(Premise)
+  | concluded(Memory)
+  | lacking(Fact)
+
+pub fn greeting(mind: Mind) -> Line {
+  style = manner.of(mind.light)
+  :speech(if mind.knows(:tamsin) { style.greeting_for_tamsin } else { style.greeting })
+}
+
+// The mind is the one that heard the prompt, from before the conclusions were stored.
+pub fn reply(mind: Mind, prompt: Prompt, conclusions: [Conclusion]) -> List<Line> {
+  drawn = conclusions.flat_map(conclusion => argue(mind, conclusion))
+  match prompt {
+    :ask(topic) => answer(mind, topic, drawn)
+    :repeat(fact) => consider(mind, fact, drawn)
+    :dock => if drawn.is_empty() { refuse(mind) } else { drawn }
+  }
+}
+
+fn argue(mind: Mind, conclusion: Conclusion) -> List<Line> {
+  fact = conclusion.fact
+  var lines: List<Line> = [:speech(manner.of(mind.light).reasoning)]
+  for premise in conclusion.premises { lines.push(:premise(premise)) }
+  lines.push(:concluded(Memory { fact, bank: mind.light.brightest }))
+  lines.push(
+    :speech(
+      if mind.knows(fact) { "I knew that. Now I know it twice." } else { remarks.aside(fact) }
+    )
+  )
+  lines
+}
+
+fn answer(mind: Mind, topic: Topic, drawn: [Line]) -> List<Line> {
+  style = manner.of(mind.light)
+  memories = mind.recall(topic)
+  if memories.is_empty() and drawn.is_empty() { return [:speech(style.at_a_loss)] }
+
+  var lines: List<Line> = [:speech(if topic == :crew { account(mind) } else { style.obliging })]
+  for memory in memories {
+    lines.push(:recalled(memory))
+    if topic != :crew and not memory.fact.is_conclusion() {
+      lines.push(:speech(remarks.aside(memory.fact)))
+    }
+  }
+
+  lines + drawn
+}
+
+// What it believes became of the crew, from the lit banks and the conclusions that are in them.
+fn account(mind: Mind) -> Text {
+  style = manner.of(mind.light)
+  if mind.knows(:survived) or mind.knows(:saved) {
+    style.account_of_survival
+  } else if mind.knows(:escaped) {
+    style.account_of_escape
+  } else if mind.knows(:killed) {
+    "{style.account} That's how I tell it. The truth is that I killed them."
+  } else if mind.knows(:missing) {
+    "{style.account} That's how I tell it. All I really know is that they're missing."
+  } else {
+    style.account
+  }
+}
+
+fn consider(mind: Mind, said: Fact, drawn: [Line]) -> List<Line> {
+  style = manner.of(mind.light)
+  if said.answer() is some(comfort) { return face_fear(mind, comfort) }
+
+  var lines = copy drawn
+  for at, hunch in reason.hunches(mind, :repeat(said)) {
+    lines.push(:speech(if at == 0 { style.puzzled } else { "And another thing." }))
+    lines.append(sketch(hunch))
+  }
+
+  if mind.knows(:rule) and Fact.cleared.premises().has(said) and lines.is_empty() {
+    lines.push(:speech("That bears on docking. But I must hold it myself when you ask to dock."))
+  }
+
+  if lines.is_empty() { [:speech(style.unmoved)] } else { lines }
+}
+
+fn face_fear(mind: Mind, comfort: Fact) -> List<Line> {
+  match mind.find(comfort) {
+    some(memory) => [:speech("I did think so, once. But I know better."), :recalled(memory)]
+    none => [
+      :speech("Please don't. I can't put that down until I know one thing."),
+      :lacking(comfort),
+    ]
+  }
+}
+
+fn sketch(hunch: Hunch) -> List<Line> {
+  hunch.known.map(premise => Line.premise(premise)) + hunch.lacking.map(fact => Line.lacking(fact))
+}
+
+fn refuse(mind: Mind) -> List<Line> {
+  var lines: List<Line> = [:speech(manner.of(mind.light).refusal)]
+
+  // Without the rule, it can't even say what the conditions are.
+  if not mind.knows(:rule) { return lines + [:lacking(:rule)] }
+
+  for hunch in reason.hunches(mind, :dock) { lines.append(sketch(hunch)) }
+
+  fears = mind.open_fears().map(memory => memory.fact)
+  for fear in Fact.all {
+    if fears.has(fear) and mind.find(fear) is some(memory) and fear.answer() is some(comfort) {
+      lines.append([
+        :speech("And I can't, while I think this."),
+        :recalled(memory),
+        :lacking(comfort),
+      ])
+    }
+  }
+
+  lines
+}
