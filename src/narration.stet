@@ -1,0 +1,53 @@
+// The words that aren't the station's: the opening, the help, and what a misread line gets.
+import ./command { Confusion }
+import ./notebook { Notebook }
+import ./screen
+
+pub const opening = """
+  THE STATION HALF REMEMBERS
+
+  Kittiwake Station has been tumbling in the dark since you were small. It has
+  one berth, and you have come a long way to ask for it.
+
+  Its mind is in six banks, each wired to its own solar panel. Only the three in
+  sunlight are awake, and it turns every time you speak. It won't take your word
+  for anything, but it will take its own: ask it questions, and repeat its
+  answers when other banks are listening.
+
+  Try "ask crew", "ask me" or "dock". Type "help" for the rest.
+
+  """
+
+pub const help = """
+  These take one turn. The station answers in the light that's shown, then turns.
+    ask TOPIC    me, crew, docking, lifeboat, storm or station
+    say 3        repeat note 3 to it, or use its words: say the cabins are empty
+    dock         ask for the berth
+    hello        hail it
+    wait         let it turn. "wait for 7" and "wait for grief" go on until
+                 light 7, or until GRIEF is the brightest
+  These are free.
+    help, quit
+
+  It reasons from its lit banks and the one line you have just said. What it
+  concludes goes into the brightest bank, shown in *stars*, and sleeps whenever
+  that bank does. To get a conclusion into another bank, repeat one of its
+  premises while that bank is the brightest and the other premises are lit.
+
+  """
+
+pub const farewell = "You back away. Behind you, the station goes on turning.\n"
+
+pub fn explain(confusion: Confusion, notebook: Notebook) -> Text {
+  match confusion {
+    :unknown_line => screen.paragraph(
+      "The station trusts only its own words. Ask it something, or repeat a note. \"help\" says how."
+    )
+    :unknown_topic => "You can ask about: me, crew, docking, lifeboat, storm, station.\n"
+    :unknown_wait => "You can wait one turn, for a light from 1 to 8, or for a bank by its name.\n"
+    :not_in_notes => "That isn't in your notes. You can only use what the station has said.\n"
+    :several_numbers => "It can hold only one statement of yours at a time.\n"
+    :several_matches(facts) => "Which one? Use its number.\n"
+      + facts.map(fact => screen.quote(notebook, fact, "noted")).join("")
+  }
+}

@@ -1,0 +1,71 @@
+// Lays out the game as lines of plain text.
+import unicode/wrapping
+import ./facts { Fact, Topic }
+import ./mind { Memory }
+import ./notebook { Notebook }
+import ./remarks
+import ./sky { Light }
+import ./voice { Line }
+
+const width = 79
+
+// Wraps the text, and indents its later lines to clear the prefix.
+pub fn paragraph(text: Str, prefix: Str = "") -> Text {
+  var out = ""
+  for at, row in wrapping.at_spaces(text, F64(width - prefix.size), word => F64(word.size)) {
+    lead = if at == 0 { copy prefix } else { " ".repeat(prefix.size) }
+    out.add("{lead}{row}\n")
+  }
+
+  out
+}
+
+pub fn lit_banks(light: Light) -> Text {
+  "*{light.brightest.label}* {light.second.label} {light.third.label}"
+}
+
+pub fn status(light: Light) -> Text {
+  "-- Light {light.number()} of 8, {light.name}: {lit_banks(light)} --\n"
+}
+
+fn number(notebook: Notebook, fact: Fact) -> Int {
+  notebook.number_of(fact) else panic("a statement is noted before it's shown")
+}
+
+pub fn quote(notebook: Notebook, fact: Fact, source: Str, mark: Str = "") -> Text {
+  label = "[{number(notebook, fact)}]"
+  paragraph("{fact.statement} ({source})", "{mark.pad_start(4)} {label.pad_start(4)} ")
+}
+
+// Adds a conclusion's premises to the banks that hold it, as in "LOG, from 3 + 5".
+pub fn with_premises(notebook: Notebook, fact: Fact, banks: Str) -> Text {
+  if not fact.is_conclusion() { return copy banks }
+  numbers = fact.premises().map(premise => "{number(notebook, premise)}")
+  "{banks}, from {numbers.join(" + ")}"
+}
+
+pub fn reply(notebook: Notebook, lines: [Line]) -> Text {
+  lines
+    .map(line => match line {
+      :speech(text) => paragraph("{text}\"", "\"")
+      :recalled(Memory { fact, bank }) =>
+        quote(notebook, fact, with_premises(notebook, fact, bank.label))
+      :premise(premise) => quote(notebook, premise.fact, match premise.source {
+        :said => "you said"
+        :lit(bank) => bank.label
+      })
+      :concluded(Memory { fact, bank }) => quote(notebook, fact, "stored in {bank.label}", "so")
+      :lacking(fact) => paragraph("{remarks.question(fact)} ({lead(notebook, fact)})", "      [?] ")
+    })
+    .join("")
+}
+
+// The pilot's own idea of where to get a fact that the station lacks.
+fn lead(notebook: Notebook, fact: Fact) -> Text {
+  if notebook.number_of(fact) is some(noted) { return "note {noted}, in the dark" }
+  if fact.is_conclusion() { "not worked out yet" } else { "try: ask {topic_word(fact.topic)}" }
+}
+
+pub fn topic_word(topic: Topic) -> Str {
+  if topic == :pilot { "me" } else { topic.name }
+}
