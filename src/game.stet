@@ -43,7 +43,10 @@ fn Game.perform(edit self, action: Command) -> Text {
       text
     }
     :wait(until) => @wait(until)
-    :why(_) | :notes | :sky | :help => narration.help
+    :why(fact) => screen.why(@notebook, fact)
+    :notes => screen.notes(@notebook, @station.light)
+    :sky => screen.chart(@station.light, @turns)
+    :help => narration.help
     :blank => ""
     :quit => {
       @stage = :left

@@ -27,6 +27,9 @@ pub const help = """
     wait         let it turn. "wait for 7" and "wait for grief" go on until
                  light 7, or until GRIEF is the brightest
   These are free.
+    notes        all that it has said, and which banks hold it
+    why 3        the premises of note 3
+    sky          the tumble, as far as you've seen it
     help, quit
 
   It reasons from its lit banks and the one line you have just said. What it

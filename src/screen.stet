@@ -69,3 +69,45 @@ fn lead(notebook: Notebook, fact: Fact) -> Text {
 pub fn topic_word(topic: Topic) -> Str {
   if topic == :pilot { "me" } else { topic.name }
 }
+
+// Lists every note with the banks that it's known to be in, and marks those that are awake.
+pub fn notes(notebook: Notebook, light: Light) -> Text {
+  if notebook.notes.is_empty() { return "You have no notes yet. Ask the station something.\n" }
+
+  var out = "Your notes. Those with a + are in a bank that's lit now.\n"
+  for note in notebook.notes {
+    banks = with_premises(notebook, note.fact, note.banks.map(bank => bank.label).join(" "))
+    mark = if note.banks.any(bank => light.shines_on(bank)) { "+" } else { "" }
+    out.add(quote(notebook, note.fact, banks, mark))
+  }
+
+  out
+}
+
+pub fn why(notebook: Notebook, fact: Fact) -> Text {
+  if fact.origin() is some(bank) {
+    return "That's no conclusion. It has always remembered it.\n"
+      + quote(notebook, fact, bank.label)
+  }
+
+  var out = ""
+  for premise in fact.premises() {
+    how = if premise.is_conclusion() { "concluded" } else { "remembered" }
+    out.add(quote(notebook, premise, with_premises(notebook, premise, how)))
+  }
+
+  out + quote(notebook, fact, "concluded", "so")
+}
+
+// Shows the lights that the pilot has seen after this many turns, and leaves the rest to be
+// learned.
+pub fn chart(now: Light, turns: Int) -> Text {
+  var out = "The tumble, as far as you've seen it. The brightest bank is in stars.\n"
+  for at, light in sky.first_light.onward() {
+    pointer = if light == now { ">" } else { " " }
+    seen = if at <= turns { "{light.name.pad_end(10)} {lit_banks(light)}" } else { "?" }
+    out.add("  {pointer} {light.number()}  {seen}\n")
+  }
+
+  out
+}
