@@ -1,5 +1,6 @@
 // One visit to the station: takes the player's lines, and returns the text to print.
 import ./command { Command, Until }
+import ./ending
 import ./mind { Memory }
 import ./narration
 import ./notebook { Notebook }
@@ -66,9 +67,14 @@ fn Game.talk(edit self, prompt: Prompt) -> Text {
   lines = voice.reply(awake, prompt, conclusions)
   for memory in lines.filter_map(line => memory_in(line)) { @notebook.record(memory) }
 
-  if conclusions.any(conclusion => conclusion.fact == :cleared) { @stage = :docked }
+  var text = screen.reply(@notebook, lines)
+  if conclusions.any(conclusion => conclusion.fact == :cleared) {
+    @stage = :docked
+    text.add(ending.scene(@station, @turns + 1))
+  }
+
   @turn()
-  screen.reply(@notebook, lines)
+  text
 }
 
 // The memory that this line lets the pilot overhear.

@@ -55,3 +55,48 @@ test "the chart fills in as the lights are seen" {
   _ = game.play("wait for 1")
   expect not game.reply_to("sky").contains("?")
 }
+
+// A game in which PROCEDURE holds all that docking needs, and it's light 7.
+fn convinced() -> Game {
+  var game = after(["ask me", "ask storm", "ask crew", "ask me"])
+  for said in ["hatch", "six people", "crew missing", "thruster", "own crew", "made port"] {
+    _ = game.play("wait for 6")
+    _ = game.play("say {said}")
+  }
+
+  game
+}
+
+test "it can be won in any light that wakes PROCEDURE, each with its own welcome" {
+  (number, welcome) = each((6, "Slowly"), (7, "Present"), (8, "Wipe your feet"), (1, "Your table"))
+  var game = convinced()
+  _ = game.play("wait for {number}")
+  text = game.play("dock")
+  expect game.stage == :docked
+  expect text.contains("You are cleared to dock.") and text.contains(welcome)
+  expect text.ends_with(
+    "You docked in {game.turns} turns, and it reached 9 of its 11 true conclusions.\n"
+  )
+}
+
+test "it can't be won while PROCEDURE is dark" {
+  var game = convinced()
+  _ = game.play("wait for {each(2..=5)}")
+  expect game.play("dock").contains("How is docking done?")
+  expect game.stage == :holding
+}
+
+test "the last scene depends on what it has worked out" {
+  learns_deaf = each(false, true)
+  learns_late = each(false, true)
+  var game = convinced()
+  for line in ["wait for 8", "ask station", "wait for 6"] { _ = game.play(line) }
+  if learns_deaf { _ = game.play("say dish") }
+  _ = game.play("wait for 8")
+  if learns_late { _ = game.play("say supper") }
+
+  text = game.play("dock").replace("\n", " ")
+  expect game.stage == :docked
+  expect text.contains("second half of a word") == learns_deaf
+  expect text.contains("a bell rings twice") == learns_late
+}
