@@ -12,6 +12,7 @@ pub type Command =
   | why(Fact)
   | notes
   | sky
+  | hint
   | help
   | quit
   | blank
@@ -46,6 +47,7 @@ pub fn parse(line: Str, notebook: Notebook) -> Command {
   match typed {
     [] => if line.contains("?") { :help } else { :blank }
     ["quit" | "exit" | "q"] => :quit
+    ["hint"] => :hint
     ["help" | "h"] => :help
     ["notes" | "notebook" | "n"] => :notes
     ["sky" | "chart"] => :sky

@@ -1,6 +1,7 @@
 // One visit to the station: takes the player's lines, and returns the text to print.
 import ./command { Command, Until }
 import ./ending
+import ./hint
 import ./mind { Memory }
 import ./narration
 import ./notebook { Notebook }
@@ -47,6 +48,7 @@ fn Game.perform(edit self, action: Command) -> Text {
     :why(fact) => screen.why(@notebook, fact)
     :notes => screen.notes(@notebook, @station.light)
     :sky => screen.chart(@station.light, @turns)
+    :hint => screen.advice(@notebook, @station.light, hint.next_move(@station, @notebook))
     :help => narration.help
     :blank => ""
     :quit => {

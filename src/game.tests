@@ -1,3 +1,7 @@
+import random
+import ./facts { Fact, Topic }
+import ./sky { Light }
+
 fn after(lines: [Str]) -> Game {
   var game = Game()
   for line in lines { _ = game.play(line) }
@@ -10,7 +14,7 @@ fn Game.reply_to(edit self, line: Str) -> Text { copy @play(line).cut_text("\n--
 test "talking and waiting turn the station, and nothing else does" {
   var game = Game()
   for line in [
-    "", "help", "notes", "sky", "xyzzy", "say 1", "ask cheese", "wait for 9", "wait for 1",
+    "", "help", "notes", "sky", "hint", "xyzzy", "say 1", "ask cheese", "wait for 9", "wait for 1",
   ] {
     _ = game.play(line)
   }
@@ -99,4 +103,59 @@ test "the last scene depends on what it has worked out" {
   expect game.stage == :docked
   expect text.contains("second half of a word") == learns_deaf
   expect text.contains("a bell rings twice") == learns_late
+}
+
+// Types just what the hints say. Returns how many it took to dock.
+fn Game.follow_hints(edit self) -> Int {
+  var hints = 0
+  while @stage == :holding {
+    hints += 1
+    expect hints <= 40
+    for at, part in @reply_to("hint").split('"').list() {
+      if at % 2 == 1 { _ = @play(part) }
+    }
+  }
+
+  expect @stage == :docked
+  hints
+}
+
+test "the hints win a new game" {
+  var game = Game()
+  expect game.follow_hints() <= 25
+}
+
+test "the hints win after all three fears have been stirred up" {
+  var game = convinced()
+  for line in ["wait for 4", "ask station", "wait for 1"] { _ = game.play(line) }
+  for said in ["seven years", "nearly forty", "04:10", "04:12", "ever called", "whole crew"] {
+    for _ in Light.all { _ = game.play("say {said}") }
+  }
+
+  expect Fact.all
+    .filter(fact => fact.is_fear())
+    .all(fear => game.notebook.number_of(fear) is not none)
+  _ = game.follow_hints()
+}
+
+// A long, aimless visit. Most of its lines repeat notes, since those are what change the station.
+fn wander(seed: u64, length: u8) -> Game {
+  var game = Game(), rng = random.new(seed)
+  for _ in 0..length {
+    line = match rng.below(6) {
+      0 => "ask {Topic.all[rng.below(Topic.all.size)].name}"
+      1 => "wait"
+      else => "say {1 + rng.below(game.notebook.notes.size + 1)}"
+    }
+
+    _ = game.play(line)
+  }
+
+  game
+}
+
+test "whatever has been said, the hints still win" (seed: u64, length: u8) {
+  set_time_limit(120s)
+  var game = wander(seed, length)
+  _ = game.follow_hints()
 }

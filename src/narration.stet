@@ -30,6 +30,7 @@ pub const help = """
     notes        all that it has said, and which banks hold it
     why 3        the premises of note 3
     sky          the tumble, as far as you've seen it
+    hint         a next move, if you're stuck
     help, quit
 
   It reasons from its lit banks and the one line you have just said. What it

@@ -1,6 +1,7 @@
 // Lays out the game as lines of plain text.
 import unicode/wrapping
 import ./facts { Fact, Topic }
+import ./hint { Move }
 import ./mind { Memory }
 import ./notebook { Notebook }
 import ./remarks
@@ -66,7 +67,7 @@ fn lead(notebook: Notebook, fact: Fact) -> Text {
   if fact.is_conclusion() { "not worked out yet" } else { "try: ask {topic_word(fact.topic)}" }
 }
 
-pub fn topic_word(topic: Topic) -> Str {
+fn topic_word(topic: Topic) -> Str {
   if topic == :pilot { "me" } else { topic.name }
 }
 
@@ -110,4 +111,15 @@ pub fn chart(now: Light, turns: Int) -> Text {
   }
 
   out
+}
+
+pub fn advice(notebook: Notebook, now: Light, move: Move) -> Text {
+  line = match move.prompt {
+    :ask(topic) => "ask {topic_word(topic)}"
+    :repeat(fact) => "say {number(notebook, fact)}"
+    :dock => "dock"
+  }
+
+  wait = if move.light == now { "" } else { "\"wait for {move.light.number()}\", and then " }
+  "Try {wait}\"{line}\".\n"
 }
