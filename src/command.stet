@@ -51,7 +51,8 @@ pub fn parse(line: Str, notebook: Notebook) -> Command {
     ["help" | "h"] => :help
     ["notes" | "notebook" | "n"] => :notes
     ["sky" | "chart"] => :sky
-    ["hello" | "hi" | "hail", ..] => :hello
+    ["hello" | "hi" | "hail", ..] | ["say", "hello"] => :hello
+    ["ask", "to", "dock"] => :talk(:dock)
     ["wait" | "w", ..] => :wait(parse_until(typed[1..]))
     ["why", number] if is_number(number) => :why(find_note(typed[1..], notebook))
     ["tell", "me", ..] | ["ask", "me", _, ..] => :talk(:ask(find_topic(typed[2..])))
@@ -93,7 +94,7 @@ fn find_topic(typed: [Text]) -> Topic { topic_of(typed) else fail Confusion.unkn
 fn is_number(word: Str) -> Bool { word.bytes.all(byte => byte.is_digit()) }
 
 fn find_note(phrase: [Text], notebook: Notebook) -> Fact {
-  if phrase is [word] and is_number(word) {
+  if phrase is [word] | ["note" | "it", word] and is_number(word) {
     number = word.to_int() else fail Confusion.not_in_notes
     return notebook.numbered(number) else fail Confusion.not_in_notes
   }

@@ -25,8 +25,9 @@ test "every topic can be asked about by its name" {
 }
 
 test "a note is repeated by its number or its words" {
-  expect read(each("say 1", "1", " SAY  [1] ", "you said the cabins are empty", "empty cabins"))
-    == :talk(:repeat(:cabins))
+  expect read(
+    each("say 1", "1", "say note 1", " SAY  [1] ", "you said the cabins are empty", "empty cabins")
+  ) == :talk(:repeat(:cabins))
   expect read("say 04:12") == :talk(:repeat(:door))
   expect read("crew may dock") == :talk(:repeat(:rule))
   expect read("say lock four") fails :several_matches([:muster, :door])
@@ -41,11 +42,18 @@ test "only what the station has said can be repeated" {
 }
 
 test "the other commands" {
-  expect read(each("dock", "May I dock?", "please let me dock")) == :talk(:dock)
+  expect read(each("dock", "ask to dock", "May I dock?", "please let me dock")) == :talk(:dock)
   expect read("wait") == :wait(:next_turn)
   expect read(each("wait for 7", "wait until light 7", "wait for solemn")) == :wait(:light(:solemn))
   expect read("wait for GRIEF") == :wait(:brightest(:grief))
   expect read(each("wait for 0", "wait for 9", "wait for 1 2")) fails :unknown_wait
   expect read("why 2") == :why(:muster)
   expect read("?") == :help and read("  ") == :blank and read("Quit") == :quit
+}
+
+test "any statement can be typed back just as it was printed" {
+  fact = each(Fact.all.filter(fact => fact != :cleared))
+  var notebook = Notebook()
+  for noted in Fact.all { notebook.record(Memory { fact: noted, bank: :log }) }
+  expect parse(each("", "say ") + fact.statement, notebook) == :talk(:repeat(fact))
 }

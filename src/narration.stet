@@ -6,8 +6,8 @@ import ./screen
 pub const opening = """
   THE STATION HALF REMEMBERS
 
-  Kittiwake Station has been tumbling in the dark since you were small. It has
-  one berth, and you have come a long way to ask for it.
+  Kittiwake Station has been tumbling alone since you were small. It has one
+  berth, and you have come a long way to ask for it.
 
   Its mind is in six banks, each wired to its own solar panel. Only the three in
   sunlight are awake, and it turns every time you speak. It won't take your word

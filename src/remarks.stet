@@ -65,7 +65,7 @@ pub table question(fact: Fact) -> Str {
   :dish       => "How would a call reach me?"
   :missing    => "Is anyone missing?"
   :grown      => "How old would the child be by now?"
-  :tamsin     => "Who are you to me?"
+  :tamsin     => "Are you one of my crew?"
   :escaped    => "Did anyone get away?"
   :shield     => "Why did I turn?"
   :deaf       => "Why has it been so quiet?"

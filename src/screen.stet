@@ -35,7 +35,13 @@ fn number(notebook: Notebook, fact: Fact) -> Int {
 
 pub fn quote(notebook: Notebook, fact: Fact, source: Str, mark: Str = "") -> Text {
   label = "[{number(notebook, fact)}]"
-  paragraph("{fact.statement} ({source})", "{mark.pad_start(4)} {label.pad_start(4)} ")
+  prefix = "{mark.pad_start(4)} {label.pad_start(4)} "
+  if prefix.size + fact.statement.size + " ({source})".size <= width {
+    return "{prefix}{fact.statement} ({source})\n"
+  }
+
+  // The source gets a line of its own, so that it isn't split.
+  paragraph(fact.statement, prefix) + paragraph("({source})", " ".repeat(prefix.size))
 }
 
 // Adds a conclusion's premises to the banks that hold it, as in "LOG, from 3 + 5".

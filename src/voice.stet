@@ -48,7 +48,11 @@ fn answer(mind: Mind, topic: Topic, drawn: [Line]) -> List<Line> {
   var lines: List<Line> = [:speech(if topic == :crew { account(mind) } else { style.obliging })]
   for memory in memories {
     lines.push(:recalled(memory))
-    if topic != :crew and not memory.fact.is_conclusion() {
+
+    // The account has covered the crew, so it lingers only over the brightest bank's memory of
+    // them.
+    lingers = topic != :crew or memory.bank == mind.light.brightest
+    if lingers and not memory.fact.is_conclusion() {
       lines.push(:speech(remarks.aside(memory.fact)))
     }
   }

@@ -67,3 +67,8 @@ test "it always replies, and uses your name only while that's in mind" (
     }
   }
 }
+
+test "after its account of the crew, it lingers over the brightest bank's memory" {
+  asides = respond(mind_in(:mourning, []), :ask(:crew))[1..].filter(line => line is :speech(_))
+  expect asides == [:speech("I still have the first half of the word.")]
+}
