@@ -159,3 +159,65 @@ test "whatever has been said, the hints still win" (seed: u64, length: u8) {
   var game = wander(seed, length)
   _ = game.follow_hints()
 }
+
+// The printed text with each wrapped row joined to the one that it continues.
+fn unwrapped(text: Str) -> List<Text> {
+  text.replace("\n          ", " ").lines().map(line => copy line.trim())
+}
+
+// This reads only the screen, as a player would, and so covers what the claims on Station don't.
+test "on screen, every source is lit and every conclusion follows its premises" (
+  seed: u64,
+  length: u8,
+) {
+  set_time_limit(120s)
+  start = wander(seed, length)
+  status = (copy start).play("")
+  var lines = Topic.all.map(topic => "ask {topic.name}") + ["dock"]
+  for at, _ in start.notebook.notes { lines.push("say {at + 1}") }
+
+  for line in lines {
+    var game = copy start
+    rows = unwrapped(game.reply_to(line))
+    for at, row in rows {
+      is_conclusion = row.starts_with("so ")
+      if not is_conclusion and (not row.starts_with("[") or row.starts_with("[?]")) { continue }
+
+      source = (row.cut_last('(').1 else panic("a quote has a source")).trim_suffix(")").cut(',').0
+      if is_conclusion {
+        expect status.contains("*{source.trim_prefix("stored in ")}*")
+        fact =
+          Fact.all.first_where(fact => row.contains("] {fact.statement} (")) else panic("{row}")
+        premises = fact.premises()
+        for offset, premise in premises {
+          expect rows[at - premises.size + offset].contains(premise.statement)
+        }
+      } else if source == "you said" {
+        expect row.starts_with("[{line.trim_prefix("say ")}]")
+      } else {
+        expect status.contains(source)
+      }
+    }
+  }
+}
+
+test "any lines at all get a reply that fits the screen" (
+  lines: List<Text>,
+  seed: u64,
+  length: u8,
+) {
+  set_time_limit(120s)
+  var game = wander(seed, length)
+  for line in lines + ["notes", "sky", "help", "hint", "hello", "why 5", "say lifeboat", "dock"] {
+    if game.stage != :holding { return }
+    text = game.play(line)
+    expect text.ends_with("\n") and text.lines().all(row => row.size <= 79)
+  }
+}
+
+test "questions alone never convince it" (topics: List<Topic>) {
+  var game = Game()
+  for topic in topics { _ = game.play("ask {topic.name}") }
+  for _ in Light.all { _ = game.play("dock") }
+  expect game.stage == :holding
+}

@@ -1,0 +1,32 @@
+#!/bin/sh
+# Runs the built program, $PROGRAM, through a whole game and through very large input.
+set -e
+
+# A game that was worked out by hand, and leaves the whole argument in PROCEDURE.
+{
+  printf '%s\n' 'who am I?' 'what happened?' 'where is the crew?' 'ask me'
+  for said in hatch 'six people' 'crew missing' thruster 'own crew' 'made port'; do
+    printf 'wait for procedure\nsay %s\n' "$said"
+  done
+  echo 'may I dock?'
+} | "$PROGRAM" > out
+grep -q 'You are cleared to dock. (stored in NAMES)' out
+tail -n 1 out | grep -q '^You docked in 47 turns'
+
+# It answers each line before it's sent the next.
+mkfifo lines replies
+"$PROGRAM" < lines > replies &
+exec 3> lines 4< replies
+echo 'ask crew' >&3
+timeout 20 grep -q '^-- Light 2 of 8' <&4
+exec 3>&-
+cat <&4 > /dev/null
+wait $!
+
+# A line of 5 MB and bytes that aren't UTF-8 cost no turn, and 80,000 turns leave the tumble in step.
+{
+  yes 'cabins' | head -c 5000000 | tr '\n' ' '
+  printf '\n\377\376\033[2J\n'
+  yes 'ask crew' | head -n 80000
+} | "$PROGRAM" | tail -n 2 > out
+grep -q '^-- Light 1 of 8' out
