@@ -24,6 +24,9 @@ pub fn Game.new() -> Game { Game { station: Station(), notebook: Notebook() } }
 pub fn Game.opening(self) -> Text { "{narration.opening}\n{@greeting()}{@status()}" }
 
 pub fn Game.play(edit self, line: Str) -> Text {
+  // No line of any kind docks the ship unless the station was convinced when it was typed.
+  claim if @stage == :docked and old @stage != :docked { (old @station).is_convinced() }
+
   action = command.parse(line, @notebook) catch confusion {
     return narration.explain(confusion, @notebook) + @status()
   }
@@ -64,6 +67,9 @@ fn Game.turn(edit self) {
 }
 
 fn Game.talk(edit self, prompt: Prompt) -> Text {
+  claim @stage
+    == if prompt is :dock and (old @station).is_convinced() { :docked } else { old @stage }
+
   awake = @station.mind()
   conclusions = @station.hear(prompt)
   lines = voice.reply(awake, prompt, conclusions)

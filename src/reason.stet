@@ -86,7 +86,11 @@ pub fn conclude(mind: Mind, prompt: Prompt) -> List<Conclusion> {
     every premise in drawn.premises { is_true_to_source(mind, prompt, premise) }
   }
 
-  claim result.any(drawn => drawn.fact == :cleared) == follows(mind, prompt, :cleared)
+  claim every fact: Fact {
+    if not fact.is_fear() {
+      result.any(drawn => drawn.fact == fact) == follows(mind, prompt, fact)
+    }
+  }
 
   Fact.all
     .filter(fact => follows(mind, prompt, fact) and not is_headed_off(mind, prompt, fact))

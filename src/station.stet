@@ -23,7 +23,7 @@ spec fn Station.vouches_for(self, premise: Premise, prompt: Prompt) -> Bool {
   }
 }
 
-spec fn Station.is_convinced(self) -> Bool {
+pub spec fn Station.is_convinced(self) -> Bool {
   @is_awake(:rule)
     and @is_awake(:tamsin)
     and @is_awake(:berth_free)
@@ -65,6 +65,17 @@ pub fn Station.hear(edit self, prompt: Prompt) -> List<Conclusion> {
 
   claim every conclusion in result {
     every premise in conclusion.premises { (old self).vouches_for(premise, prompt) }
+  }
+
+  // A repeated premise always puts its sound conclusion in the brightest bank, if the rest are lit.
+  claim every fact: Fact {
+    if prompt is :repeat(said)
+        and fact.premises().has(said)
+        and not fact.is_fear()
+        and fact != :cleared
+        and fact.premises().all(premise => premise == said or (old self).is_awake(premise)) {
+      @memories.has(Memory { fact, bank: @light.brightest })
+    }
   }
 
   // It stores just what it concludes, and talking doesn't move the light.
