@@ -13,3 +13,19 @@
 5. Its manner, and its account of the crew, differ in every combination of lit banks.
 6. It lets me dock when I've convinced it, and never before.
 7. Nothing that I say can make the game impossible to win.
+
+## Other rules that a player would notice
+- The station thinks only about what the line brings up, and takes one step at a time. Waiting draws
+  no conclusions.
+- A question draws a conclusion on its topic if every premise is lit, and no copy of it is.
+- A repeated statement isn't stored. Only the conclusions that it leads to are.
+- The station can't tell that a dark bank holds a conclusion, so it may discover it again.
+- A fear is a false conclusion, and is as permanent as any other. It doesn't arise while its answer
+  is in mind, and it stops a docking only while it's lit and its answer isn't.
+- The accounts of the crew are the station's guesses, and aren't stored. The lit memories that each
+  is made from are listed under it.
+- The station knows what an unfinished argument lacks, and asks for it without giving the answer. The
+  advice in brackets after that question, the notes and the hints are the pilot's or the narrator's,
+  and may speak of dark banks.
+- A line that isn't understood costs no turn, and the end of the input is the same as `quit`.
+- The light at docking chooses the welcome, and two optional conclusions choose the last scene.
