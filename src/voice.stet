@@ -57,22 +57,34 @@ fn answer(mind: Mind, topic: Topic, drawn: [Line]) -> List<Line> {
     }
   }
 
+  // The account may also rest on a conclusion from another topic.
+  if topic == :crew and firmest_belief(mind) is some(belief) and not memories.has(belief) {
+    lines.push(:recalled(belief))
+  }
+
   lines + drawn
+}
+
+// The lit conclusion that says the most about what became of the crew.
+fn firmest_belief(mind: Mind) -> Memory? {
+  mind.find(:survived)
+    else mind.find(:saved)
+    else mind.find(:escaped)
+    else mind.find(:killed)
+    else mind.find(:missing)
 }
 
 // What it believes became of the crew, from the lit banks and the conclusions that are in them.
 fn account(mind: Mind) -> Text {
   style = manner.of(mind.light)
-  if mind.knows(:survived) or mind.knows(:saved) {
-    style.account_of_survival
-  } else if mind.knows(:escaped) {
-    style.account_of_escape
-  } else if mind.knows(:killed) {
-    "{style.account} That's how I tell it. The truth is that I killed them."
-  } else if mind.knows(:missing) {
-    "{style.account} That's how I tell it. All I really know is that they're missing."
-  } else {
-    style.account
+  match firmest_belief(mind)?.fact {
+    some(:survived) => style.account_of_survival
+    some(:saved) => "{style.account} That's how I tell it. The truth is that I saved them."
+    some(:escaped) => style.account_of_escape
+    some(:killed) => "{style.account} That's how I tell it. The truth is that I killed them."
+    some(:missing) =>
+      "{style.account} That's how I tell it. All I really know is that they're missing."
+    else => style.account
   }
 }
 

@@ -15,7 +15,7 @@ fn respond(awake: Mind, prompt: Prompt) -> List<Line> {
 }
 
 test "the account of the crew changes with the light, and with what it has concluded" {
-  stages: [List<Fact>] = [[], [:missing], [:killed], [:escaped], [:survived]]
+  stages: [List<Fact>] = [[], [:missing], [:killed], [:escaped], [:saved], [:survived]]
   var openings = List<Line>()
   for light in Light.all {
     for stage in stages {
@@ -24,6 +24,23 @@ test "the account of the crew changes with the light, and with what it has concl
   }
 
   expect openings.size == 8 * stages.size
+}
+
+test "an account is made from its firmest belief, which is listed under it once" {
+  light = each(Light.all)
+  beliefs = [Fact.missing, :killed, :escaped, :saved, :survived]
+  at = each(0..beliefs.size)
+  lines = respond(mind_in(light, beliefs[..at + 1]), :ask(:crew))
+  expect lines[0] == respond(mind_in(light, [beliefs[at]]), :ask(:crew))[0]
+
+  listed = Line.recalled(Memory { fact: beliefs[at], bank: light.brightest })
+  expect lines.count(line => line == listed) == 1
+}
+
+test "knowing that it saved them doesn't tell it that they made port" {
+  expect respond(mind_in(:wary, [:saved]), :ask(:crew))[0] is :speech(text)
+    and text.ends_with("The truth is that I saved them.")
+    and not text.contains("port")
 }
 
 test "a conclusion is spoken after its premises, with the bank that keeps it" {
