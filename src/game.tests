@@ -60,6 +60,13 @@ test "the chart fills in as the lights are seen" {
   expect not game.reply_to("sky").contains("?")
 }
 
+test "it doesn't speak of the child while NAMES and HOME are dark" {
+  var game = after(["wait for 3", "ask crew", "wait for 6", "say six people", "wait for 6"])
+  text = game.reply_to("say missing")
+  expect text.contains("The whole crew left in the lifeboat. (stored in PROCEDURE)")
+  expect text.contains("\"Every buckle fastened. Every last one.\"") and not text.contains("little")
+}
+
 // A game in which PROCEDURE holds all that docking needs, and it's light 7.
 fn convinced() -> Game {
   var game = after(["ask me", "ask storm", "ask crew", "ask me"])

@@ -1,7 +1,8 @@
 // What the station says about each fact, in any light.
 import ./facts { Fact }
 
-// Said when it recalls a first memory, or has just reached a conclusion.
+// Said when it recalls a first memory, or has just reached a conclusion. A first memory's aside may
+// draw on its own bank. A conclusion's may draw only on its premises, since any bank may be dark.
 pub table aside(fact: Fact) -> Text {
   :roster     => "Four engineers, a commander, and a very small person who outranks her."
   :child      => "Your transponder says Tamsin Oyelaran. I know that name! It's stitched on my "
@@ -27,8 +28,8 @@ pub table aside(fact: Fact) -> Text {
   :dish       => "They call just to ask what's cooking."
   :missing    => "Oh. Oh, where has everybody gone?"
   :grown      => "They grow, don't they? Even when nobody is measuring."
-  :tamsin     => "Oh, look at you. Look how tall you are. You learned to fly."
-  :escaped    => "Every buckle fastened. Even the little one, with the booster strap."
+  :tamsin     => "Oh, it's you. All grown up, and you learned to fly."
+  :escaped    => "Every buckle fastened. Every last one."
   :shield     => "A lifeboat's skin is so thin. And I am very wide."
   :deaf       => "They finished the word. They may have been calling ever since."
   :survived   => "You were in it, and here you are. You're the message that it sent back."
@@ -42,7 +43,7 @@ pub table aside(fact: Fact) -> Text {
 }
 
 // Said when an argument lacks this fact. The fact is out of mind, so its question mustn't give it
-// away.
+// away, or use a detail from any bank.
 pub table question(fact: Fact) -> Str {
   :roster     => "How many should my crew be?"
   :child      => "Whose name do you fly under?"
@@ -56,15 +57,15 @@ pub table question(fact: Fact) -> Str {
   :strapped   => "Would the lifeboat leave anyone behind?"
   :muster     => "Where did the crew go?"
   :years      => "How long has it been?"
-  :burn       => "What did I do when the storm came?"
+  :burn       => "What was my last maneuver?"
   :silence    => "What was the last thing that I heard?"
   :door       => "What is it that I'm so sorry for?"
   :no_call    => "Has anyone called?"
-  :supper     => "What do they do when the bell rings?"
-  :scar       => "How would I know the little one, if I saw her?"
+  :supper     => "Are they usually on time?"
+  :scar       => "Is there a mark that I'd know you by?"
   :dish       => "How would a call reach me?"
   :missing    => "Is anyone missing?"
-  :grown      => "How old would the child be by now?"
+  :grown      => "How old ought you to be by now?"
   :tamsin     => "Are you one of my crew?"
   :escaped    => "Did anyone get away?"
   :shield     => "Why did I turn?"

@@ -1,5 +1,6 @@
 import ./sky { Bank, Light }
 import ./station { Station }
+import ./words
 
 // The mind of a new station in this light, with these conclusions in its brightest bank.
 fn mind_in(light: Light, conclusions: [Fact]) -> Mind {
@@ -88,4 +89,123 @@ test "it always replies, and uses your name only while that's in mind" (
 test "after its account of the crew, it lingers over the brightest bank's memory" {
   asides = respond(mind_in(:mourning, []), :ask(:crew))[1..].filter(line => line is :speech(_))
   expect asides == [:speech("I still have the first half of the word.")]
+}
+
+// Things that only some banks know, or only a conclusion, and the phrases that would give them
+// away.
+table Detail | banks: List<Bank>     | phrases: Str {
+  child      | [:names, :home]       | "child, little one, seven years, small person, booster"
+  first_name | [:names]              | "tamsin"
+  surname    | [:names]              | "oyelaran"
+  crew_list  | [:names]              | "six, engineers, commander"
+  own_name   | [:names]              | "kittiwake"
+  sight      | [:eyes]               | "can see, look at you, how tall, watching, a face, frost"
+  cabins     | [:eyes]               | "cabin, cabins"
+  damage     | [:eyes]               | "holes"
+  scar       | [:eyes, :home]        | "scar, eyebrow, stitches"
+  lifeboat   | [:eyes, :procedure]   | "lifeboat, boat"
+  berth      | [:procedure]          | "berth"
+  book       | [:procedure]          | "signed out, sign out, signing out"
+  straps     | [:procedure]          | "strapped, strap, buckle, buckles"
+  lock       | [:eyes, :log, :grief] | "lock four"
+  running    | [:log]                | "ran, race, raced, 04:10, ten past four"
+  storm      | [:log]                | "storm, debris, thruster, thrusters, fuel"
+  years      | [:log]                | "thirty one"
+  silence    | [:grief]              | "voices, 04:14, the word, fell silent, stopped talking"
+  opening    | [:grief]              | "opened, 04:12, held it open"
+  meals      | [:home]               | "supper, bell, galley, cooking, eaten, sandwich"
+  dish       | [:home]               | "dish"
+  killing    | []                    | "killed"
+  rescue     | []                    | "saved"
+  arrival    | []                    | "made port, to port, in port, another port, accommodation"
+}
+
+// A question may name a fitting that any station has, in order to ask about it.
+fn Detail.is_fitting(self) -> Bool { self is :cabins | :lifeboat | :berth | :book }
+
+fn Detail.is_in(self, text: Str) -> Bool {
+  spaced = " {words.split(text).join(" ")} "
+  @phrases.split(',').any(phrase => spaced.contains(" {phrase.trim()} "))
+}
+
+// What the station says in its own words while it has no lit bank, and no statement in mind, to
+// have got it from.
+fn leaks(awake: Mind, prompt: Prompt) -> List<(Detail, Text)> {
+  lines = respond(awake, prompt)
+  in_mind = Fact.all.filter(fact => {
+    awake.knows(fact)
+      or prompt == :repeat(fact)
+      or lines.has(:concluded(Memory { fact, bank: awake.light.brightest }))
+  })
+
+  statements = in_mind.map(fact => fact.statement).join(" ")
+  unknown = Detail.all.filter(detail => {
+    not detail.banks.any(bank => awake.light.shines_on(bank)) and not detail.is_in(statements)
+  })
+
+  var found = List<(Detail, Text)>()
+  for line in lines + [greeting(awake)] {
+    for detail in unknown {
+      match line {
+        :speech(text) => if detail.is_in(text) { found.push((detail, text)) }
+        :lacking(fact) => if not detail.is_fitting() and detail.is_in(remarks.question(fact)) {
+          found.push((detail, remarks.question(fact)))
+        }
+        :recalled(_) | :premise(_) | :concluded(_) => {}
+      }
+    }
+  }
+
+  found
+}
+
+const prompts: List<Prompt> = Topic.all.map(topic => Prompt.ask(topic))
+  + Fact.all.map(fact => Prompt.repeat(fact))
+  + [Prompt.dock]
+
+// The fewer conclusions it has, the less it may mention. So these are none, each one alone, and
+// just those that another one needs.
+fn sparse_conclusions() -> List<List<Fact>> {
+  var sets = List<List<Fact>>()
+  for fact in Fact.all.filter(fact => fact.is_conclusion()) {
+    _ = sets.push_unique(fact.premises().filter(premise => premise.is_conclusion()))
+    _ = sets.push_unique([fact])
+  }
+
+  sets
+}
+
+test "no manner, aside, account or question has a detail from a dark bank" {
+  set_time_limit(120s)
+  light = each(Light.all)
+  var found = List<(Detail, Text)>()
+  for conclusions in sparse_conclusions() {
+    for prompt in prompts {
+      for leak in leaks(mind_in(light, conclusions), prompt) { _ = found.push_unique(leak) }
+    }
+  }
+
+  expect found == []
+}
+
+test "that search for details hears every aside" {
+  set_time_limit(120s)
+  var unheard = Fact.all.map(fact => Line.speech(remarks.aside(fact)))
+  for light in Light.all {
+    for conclusions in sparse_conclusions() {
+      awake = mind_in(light, conclusions)
+      spoken = prompts.flat_map(prompt => respond(awake, prompt))
+      unheard.retain(line => not spoken.has(line))
+    }
+  }
+
+  expect unheard == []
+}
+
+test "no detail leaks with any other conclusions in mind" (
+  light: Light,
+  conclusions: List<Fact>,
+  prompt: Prompt,
+) {
+  expect leaks(mind_in(light, conclusions.filter(fact => fact.is_conclusion())), prompt) == []
 }
