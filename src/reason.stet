@@ -75,6 +75,54 @@ fn is_headed_off(mind: Mind, prompt: Prompt, fact: Fact) -> Bool {
     and (has_in_mind(mind, prompt, answer) or follows(mind, prompt, answer))
 }
 
+fn is_drawn(mind: Mind, prompt: Prompt, fact: Fact) -> Bool {
+  follows(mind, prompt, fact) and not is_headed_off(mind, prompt, fact)
+}
+
+// The rules for what's drawn, as NOTES.md gives them. They share no helper with the code above, so
+// that one slip can't change both.
+pub spec fn should_draw(mind: Mind, prompt: Prompt, fact: Fact) -> Bool {
+  opaque
+  match fact {
+    :impostor => should_fear(mind, prompt, fact, :grown)
+    :killed => should_fear(mind, prompt, fact, :escaped)
+    :abandoned => should_fear(mind, prompt, fact, :deaf)
+    :cleared => prompt is :dock
+      and has_grounds(mind, prompt, fact)
+      and (is_lit(mind, :grown) or not is_lit(mind, :impostor))
+      and (is_lit(mind, :escaped) or not is_lit(mind, :killed))
+      and (is_lit(mind, :deaf) or not is_lit(mind, :abandoned))
+    else => should_deduce(mind, prompt, fact)
+  }
+}
+
+spec fn should_deduce(mind: Mind, prompt: Prompt, fact: Fact) -> Bool {
+  has_grounds(mind, prompt, fact) and match prompt {
+    :ask(topic) => fact.topic == topic and not is_lit(mind, fact)
+    :repeat(said) => fact.premises().has(said)
+      and not mind.memories.has(Memory { fact, bank: mind.light.brightest })
+    :dock => false
+  }
+}
+
+spec fn should_fear(mind: Mind, prompt: Prompt, fear: Fact, answer: Fact) -> Bool {
+  has_grounds(mind, prompt, fear)
+    and (prompt == :ask(fear.topic) or (prompt is :repeat(said) and fear.premises().has(said)))
+    and not is_lit(mind, fear)
+    and not (is_lit(mind, answer)
+      or prompt == :repeat(answer)
+      or should_deduce(mind, prompt, answer))
+}
+
+spec fn has_grounds(mind: Mind, prompt: Prompt, fact: Fact) -> Bool {
+  fact.premises().size > 0
+    and every premise in fact.premises() { prompt == :repeat(premise) or is_lit(mind, premise) }
+}
+
+spec fn is_lit(mind: Mind, fact: Fact) -> Bool {
+  any memory in mind.memories { memory.fact == fact }
+}
+
 // Takes a single step: no conclusion is a premise of another in the same reply.
 pub fn conclude(mind: Mind, prompt: Prompt) -> List<Conclusion> {
   claim every drawn in result {
@@ -86,15 +134,42 @@ pub fn conclude(mind: Mind, prompt: Prompt) -> List<Conclusion> {
     every premise in drawn.premises { is_true_to_source(mind, prompt, premise) }
   }
 
+  // It draws just what the rules call for, fears included, and each of them once.
   claim every fact: Fact {
-    if not fact.is_fear() {
-      result.any(drawn => drawn.fact == fact) == follows(mind, prompt, fact)
+    result.any(drawn => drawn.fact == fact) == should_draw(mind, prompt, fact)
+  }
+
+  claim every fact: Fact { result.count(drawn => drawn.fact == fact) <= 1 }
+
+  // A fear that it draws is never one that it could have answered on the spot.
+  claim every drawn in result {
+    if drawn.fact.answer() is some(answer) {
+      not is_lit(mind, answer) and not result.any(other => other.fact == answer)
     }
   }
 
-  Fact.all
-    .filter(fact => follows(mind, prompt, fact) and not is_headed_off(mind, prompt, fact))
-    .map(fact => Conclusion { fact, premises: premises_in_mind(mind, prompt, fact) })
+  proof draws_by_the_rules(mind, prompt)
+  facts = Fact.all.filter(fact => is_drawn(mind, prompt, fact))
+  prove every fact: Fact { facts.has(fact) == should_draw(mind, prompt, fact) }
+  prove every fact: Fact { Fact.all.count(each => each == fact) == 1 }
+  prove every fact: Fact { facts.count(each => each == fact) <= 1 }
+  conclusions =
+    facts.map(fact => Conclusion { fact, premises: premises_in_mind(mind, prompt, fact) })
+  prove conclusions.map(drawn => drawn.fact) == facts
+  prove every fact in facts { conclusions.any(drawn => drawn.fact == fact) }
+  prove every fact: Fact {
+    facts.has(fact) == conclusions.any(drawn => drawn.fact == fact)
+  }
+
+  conclusions
+}
+
+proof fn draws_by_the_rules(mind: Mind, prompt: Prompt) {
+  claim every fact: Fact {
+    is_drawn(mind, prompt, fact) == should_draw(mind, prompt, fact)
+  } by {
+    cases fact
+  }
 }
 
 // The sound arguments that this prompt begins but can't finish. They tell the player what to look

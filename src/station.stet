@@ -78,6 +78,11 @@ pub fn Station.hear(edit self, prompt: Prompt) -> List<Conclusion> {
     }
   }
 
+  // It draws just what the rules call for, from the banks that were lit.
+  claim every fact: Fact {
+    result.any(drawn => drawn.fact == fact) == reason.should_draw((old self).mind(), prompt, fact)
+  }
+
   // It stores just what it concludes, and talking doesn't move the light.
   claim @memories
     == old @memories + result.map(drawn => Memory { fact: drawn.fact, bank: @light.brightest })
