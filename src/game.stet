@@ -7,6 +7,7 @@ import ./narration
 import ./notebook { Notebook }
 import ./reason { Prompt }
 import ./screen
+import ./sky { Light }
 import ./station { Station }
 import ./voice { Line }
 
@@ -18,14 +19,61 @@ pub type Game {
   pub readonly turns: Int = 0,
   pub readonly stage: Stage = :holding,
 }
+  // The light depends on nothing but the number of turns, and repeats every eight.
+  claim @turns >= 0 and @station.light.number() == @turns % 8 + 1
 
 pub fn Game.new() -> Game { Game { station: Station(), notebook: Notebook() } }
 
 pub fn Game.opening(self) -> Text { "{narration.opening}\n{@greeting()}{@status()}" }
 
+// Whether this is the number of turns that the command takes, if it's given in this light.
+spec fn takes(action: Command, start: Light, turns: Int) -> Bool {
+  match action {
+    :talk(_) | :hello | :wait(:next_turn) => turns == 1
+    :wait(:light(wanted)) => 0 <= turns < 8 and light_after(start, turns) == wanted
+    :wait(:brightest(bank)) => 0 <= turns < 8
+      and light_after(start, turns).brightest == bank
+      and every sooner in 0..turns { light_after(start, sooner).brightest != bank }
+    :why(_) | :notes | :sky | :hint | :help | :quit | :blank => turns == 0
+  }
+}
+
+spec fn light_after(start: Light, turns: Int) -> Light {
+  Light.all[(Int(start) + turns).floor_mod(8)]
+}
+
+// Whether the later station has just the memories that this command leaves the earlier one with.
+spec fn learns(action: Command, before: Station, after: Station) -> Bool {
+  :talk(prompt) = action else return after.memories == before.memories
+  every memory: Memory {
+    after.memories.has(memory)
+      == (before.memories.has(memory)
+        or (memory.bank == before.light.brightest
+          and reason.should_draw(before.mind(), prompt, memory.fact)))
+  }
+}
+
+spec fn stage_after(action: Command, station: Station, stage: Stage) -> Stage {
+  if action == :talk(:dock) and station.is_convinced() { return :docked }
+  if action is :quit { :left } else { stage }
+}
+
 pub fn Game.play(edit self, line: Str) -> Text {
   // No line of any kind docks the ship unless the station was convinced when it was typed.
   claim if @stage == :docked and old @stage != :docked { (old @station).is_convinced() }
+
+  // No line erases, alters or moves a memory, and only the bank that was the brightest gains any.
+  claim @station.has_grown_from(old @station)
+
+  // A line that's understood takes its command's turns, and teaches just what the rules call for.
+  // It docks if it asks to while the station is convinced. Any other line changes nothing at all.
+  claim if command.parse(line, old @notebook) returns action {
+    takes(action, (old @station).light, @turns - old @turns)
+      and learns(action, old @station, @station)
+      and @stage == stage_after(action, old @station, old @stage)
+  } else {
+    self == old self
+  }
 
   action = command.parse(line, @notebook) catch confusion {
     return narration.explain(confusion, @notebook) + @status()
@@ -40,6 +88,11 @@ fn Game.status(self) -> Text { "\n{screen.status(@station.light)}" }
 fn Game.greeting(self) -> Text { screen.reply(@notebook, [voice.greeting(@station.mind())]) }
 
 fn Game.perform(edit self, action: Command) -> Text {
+  claim @station.has_grown_from(old @station)
+  claim takes(action, (old @station).light, @turns - old @turns)
+  claim learns(action, old @station, @station)
+  claim @stage == stage_after(action, old @station, old @stage)
+
   match action {
     :talk(prompt) => @talk(prompt)
     :hello => {
@@ -69,6 +122,9 @@ fn Game.turn(edit self) {
 fn Game.talk(edit self, prompt: Prompt) -> Text {
   claim @stage
     == if prompt is :dock and (old @station).is_convinced() { :docked } else { old @stage }
+  claim @turns == old @turns + 1
+  claim @station.has_grown_from(old @station)
+  claim learns(:talk(prompt), old @station, @station)
 
   awake = @station.mind()
   conclusions = @station.hear(prompt)
@@ -98,6 +154,10 @@ fn memory_in(line: Line) -> Memory? {
 }
 
 fn Game.wait(edit self, until: Until) -> Text {
+  claim takes(:wait(until), (old @station).light, @turns - old @turns)
+  claim @station.memories == (old @station).memories
+  claim @notebook == old @notebook and @stage == old @stage
+
   ahead = @station.light.onward()
   found = match until {
     :next_turn => some(1)

@@ -6,11 +6,13 @@ import ./sky { Light }
 
 pub type Station { pub readonly light: Light, pub readonly memories: List<Memory> }
   // No memory is ever erased, altered or moved, and only the brightest bank gains any.
-  claim every method {
-    (old @memories).size <= @memories.size
-      and @memories[..(old @memories).size] == old @memories
-      and @memories[(old @memories).size..].all(memory => memory.bank == (old @light).brightest)
-  }
+  claim every method { @has_grown_from(old self) }
+
+pub spec fn Station.has_grown_from(self, earlier: Station) -> Bool {
+  earlier.memories.size <= @memories.size
+    and @memories[..earlier.memories.size] == earlier.memories
+    and @memories[earlier.memories.size..].all(memory => memory.bank == earlier.light.brightest)
+}
 
 spec fn Station.is_awake(self, fact: Fact) -> Bool {
   any memory in @memories { memory.fact == fact and @light.shines_on(memory.bank) }
