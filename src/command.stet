@@ -43,6 +43,9 @@ table Cue | topic: Topic | words: Str {
 const question_words = words.split("ask who what where when why how do does did is are was were")
 
 pub fn parse(line: Str, notebook: Notebook) -> Command {
+  // However it's worded, a line can only repeat or ask why of a statement that's in the notes.
+  claim if succeeds and result is :talk(:repeat(fact)) | :why(fact) { notebook.has(fact) }
+
   typed = words.split(line)
   match typed {
     [] => if line.contains("?") { :help } else { :blank }
@@ -94,6 +97,8 @@ fn find_topic(typed: [Text]) -> Topic { topic_of(typed) else fail Confusion.unkn
 fn is_number(word: Str) -> Bool { word.bytes.all(byte => byte.is_digit()) }
 
 fn find_note(phrase: [Text], notebook: Notebook) -> Fact {
+  claim if succeeds { notebook.has(result) }
+
   if phrase is [word] | ["note" | "it", word] and is_number(word) {
     number = word.to_int() else fail Confusion.not_in_notes
     return notebook.numbered(number) else fail Confusion.not_in_notes

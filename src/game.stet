@@ -75,6 +75,11 @@ pub fn Game.play(edit self, line: Str) -> Text {
     self == old self
   }
 
+  // The only statements that the station ever hears repeated are those in the notes.
+  claim before Station.hear(_, prompt) {
+    if prompt is :repeat(fact) { (old @notebook).has(fact) }
+  }
+
   action = command.parse(line, @notebook) catch confusion {
     return narration.explain(confusion, @notebook) + @status()
   }
@@ -88,6 +93,7 @@ fn Game.status(self) -> Text { "\n{screen.status(@station.light)}" }
 fn Game.greeting(self) -> Text { screen.reply(@notebook, [voice.greeting(@station.mind())]) }
 
 fn Game.perform(edit self, action: Command) -> Text {
+  proved require if action is :talk(:repeat(fact)) | :why(fact) { @notebook.has(fact) }
   claim @station.has_grown_from(old @station)
   claim takes(action, (old @station).light, @turns - old @turns)
   claim learns(action, old @station, @station)
@@ -120,6 +126,7 @@ fn Game.turn(edit self) {
 }
 
 fn Game.talk(edit self, prompt: Prompt) -> Text {
+  proved require if prompt is :repeat(fact) { @notebook.has(fact) }
   claim @stage
     == if prompt is :dock and (old @station).is_convinced() { :docked } else { old @stage }
   claim @turns == old @turns + 1

@@ -9,10 +9,30 @@ pub data Note { fact: Fact, banks: List<Bank> }
 
 // A note's number is its place in the list, from 1, and never changes.
 pub type Notebook { pub readonly notes: List<Note> }
+  claim every note in @notes { note.banks.size > 0 }
+  claim every method {
+    (old @notes).size <= @notes.size
+      and every at, note in old @notes { @notes[at].fact == note.fact }
+  }
+
+pub spec fn Notebook.has(self, fact: Fact) -> Bool {
+  any note in @notes { note.fact == fact }
+}
+
+// Whether a note says that this bank holds this fact.
+pub spec fn Notebook.lists(self, memory: Memory) -> Bool {
+  any note in @notes { note.fact == memory.fact and note.banks.has(memory.bank) }
+}
 
 pub fn Notebook.new() -> Notebook { Notebook { notes: [] } }
 
 pub fn Notebook.record(edit self, memory: Memory) {
+  claim every other: Memory {
+    @lists(other) == (other == memory or (old self).lists(other))
+  }
+
+  claim every fact: Fact { @has(fact) == (fact == memory.fact or (old self).has(fact)) }
+
   match @notes.find_where(note => note.fact == memory.fact) {
     some(at) => _ = @notes[at].banks.push_unique(memory.bank)
     none => @notes.push(Note { fact: memory.fact, banks: [memory.bank] })
@@ -20,6 +40,9 @@ pub fn Notebook.record(edit self, memory: Memory) {
 }
 
 pub fn Notebook.number_of(self, fact: Fact) -> Int? {
+  claim (result is not none) == @has(fact)
+  claim if result is some(number) { @numbered(number) == fact }
+
   @notes.find_where(note => note.fact == fact).map(at => at + 1)
 }
 
@@ -30,6 +53,8 @@ pub fn Notebook.numbered(self, number: Int) -> Fact? {
 // The noted facts whose statements have all of the phrase's keywords. A statement that's given in
 // full finds only itself, even if a longer one has the same words.
 pub fn Notebook.matching(self, phrase: [Text]) -> List<Fact> {
+  claim every fact in result { @has(fact) }
+
   wanted = words.keywords(phrase)
   if wanted.is_empty() { return [] }
 
