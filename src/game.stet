@@ -9,7 +9,7 @@ import ./reason { Prompt }
 import ./screen
 import ./sky { Light }
 import ./station { Station }
-import ./voice { Line }
+import ./voice
 
 pub type Stage = holding | docked | left
 
@@ -21,6 +21,10 @@ pub type Game {
 }
   // The light depends on nothing but the number of turns, and repeats every eight.
   claim @turns >= 0 and @station.light.number() == @turns % 8 + 1
+  // Each note is something that the station really holds, in every bank that the note names.
+  claim every memory: Memory {
+    if @notebook.lists(memory) { @station.memories.has(memory) }
+  }
 
 pub fn Game.new() -> Game { Game { station: Station(), notebook: Notebook() } }
 
@@ -80,6 +84,11 @@ pub fn Game.play(edit self, line: Str) -> Text {
     if prompt is :repeat(fact) { (old @notebook).has(fact) }
   }
 
+  // Nothing goes into the notes unless the station's reply has just quoted it.
+  claim before Notebook.record(_, memory) {
+    last voice.reply returned lines and any spoken in lines { spoken.memory() == memory }
+  }
+
   action = command.parse(line, @notebook) catch confusion {
     return narration.explain(confusion, @notebook) + @status()
   }
@@ -136,7 +145,7 @@ fn Game.talk(edit self, prompt: Prompt) -> Text {
   awake = @station.mind()
   conclusions = @station.hear(prompt)
   lines = voice.reply(awake, prompt, conclusions)
-  for memory in lines.filter_map(line => memory_in(line)) { @notebook.record(memory) }
+  for memory in lines.filter_map(line => line.memory()) { @notebook.record(memory) }
 
   var text = screen.reply(@notebook, lines)
   if conclusions.any(conclusion => conclusion.fact == :cleared) {
@@ -146,18 +155,6 @@ fn Game.talk(edit self, prompt: Prompt) -> Text {
 
   @turn()
   text
-}
-
-// The memory that this line lets the pilot overhear.
-fn memory_in(line: Line) -> Memory? {
-  match line {
-    :recalled(memory) | :concluded(memory) => memory
-    :premise(premise) => match premise.source {
-      :lit(bank) => Memory { fact: premise.fact, bank }
-      :said => none
-    }
-    :speech(_) | :lacking(_) => none
-  }
 }
 
 fn Game.wait(edit self, until: Until) -> Text {

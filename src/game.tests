@@ -145,19 +145,19 @@ test "the hints win after all three fears have been stirred up" {
   _ = game.follow_hints()
 }
 
-// A long, aimless visit. Most of its lines repeat notes, since those are what change the station.
+// Most of these repeat notes, since those are what change the station.
+fn aimless_line(edit rng: random.Rng, game: Game) -> Text {
+  match rng.below(6) {
+    0 => "ask {Topic.all[rng.below(Topic.all.size)].name}"
+    1 => "wait"
+    else => "say {1 + rng.below(game.notebook.notes.size + 1)}"
+  }
+}
+
+// A long, aimless visit.
 fn wander(seed: u64, length: u8) -> Game {
   var game = Game(), rng = random.new(seed)
-  for _ in 0..length {
-    line = match rng.below(6) {
-      0 => "ask {Topic.all[rng.below(Topic.all.size)].name}"
-      1 => "wait"
-      else => "say {1 + rng.below(game.notebook.notes.size + 1)}"
-    }
-
-    _ = game.play(line)
-  }
-
+  for _ in 0..length { _ = game.play(aimless_line(edit rng, game)) }
   game
 }
 
@@ -206,6 +206,45 @@ test "on screen, every source is lit and every conclusion follows its premises" 
       }
     }
   }
+}
+
+// The statement that this row quotes, with its number and the words in the brackets after it.
+fn quoted(row: Str) -> (Int, Fact, Text)? {
+  (label, rest) = row.trim_prefix("so ").trim_prefix("+ ").trim().cut(']')
+  number = try (try label.strip_prefix("[")).to_int()
+  (statement, source) = (try rest).cut_last('(')
+  fact = Fact.all.first_where(fact => fact.statement == statement.trim()) else panic("{row}")
+  (number, fact, copy (try source).trim_suffix(")"))
+}
+
+test "the notes are just what has been printed, with the same numbers and banks" (
+  seed: u64,
+  length: u8,
+) {
+  set_time_limit(120s)
+  var game = Game(), rng = random.new(seed), heard = Map<Fact, List<Text>>()
+  for _ in 0..length {
+    line = if rng.below(8) == 0 { "dock" } else { aimless_line(edit rng, game) }
+    for (number, fact, source) in unwrapped(game.reply_to(line)).filter_map(row => quoted(row)) {
+      if source != "you said" {
+        _ = heard.get_or_insert(fact, []).push_unique(source.trim_prefix("stored in ").cut(',').0)
+      }
+
+      expect heard.keys().get(number - 1) == fact
+    }
+
+    if game.stage != :holding { return }
+  }
+
+  var expected = List<(Int, Fact, Text)>()
+  for at, fact in heard.keys() {
+    numbers =
+      fact.premises().map(premise => "{(heard.keys().find(premise) else panic("unheard")) + 1}")
+    from = if numbers.is_empty() { "" } else { ", from {numbers.join(" + ")}" }
+    expected.push((at + 1, fact, heard[fact].join(" ") + from))
+  }
+
+  expect unwrapped(game.reply_to("notes")).filter_map(row => quoted(row)) == expected
 }
 
 test "any lines at all get a reply that fits the screen" (

@@ -18,6 +18,8 @@ pub fn Mind.find(self, fact: Fact) -> Memory? {
 
 // One copy of each lit fact on this topic, in the story's order.
 pub fn Mind.recall(self, topic: Topic) -> List<Memory> {
+  claim every memory in result { @memories.has(memory) }
+
   Fact.all.filter(fact => fact.topic == topic).filter_map(fact => @find(fact))
 }
 

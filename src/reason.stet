@@ -175,6 +175,10 @@ proof fn draws_by_the_rules(mind: Mind, prompt: Prompt) {
 // The sound arguments that this prompt begins but can't finish. They tell the player what to look
 // for. A question has none, since it offers no premise.
 pub fn hunches(mind: Mind, prompt: Prompt) -> List<Hunch> {
+  claim every hunch in result {
+    every premise in hunch.known { is_true_to_source(mind, prompt, premise) }
+  }
+
   if prompt is :ask(_) { return [] }
 
   Fact.all

@@ -12,6 +12,34 @@ pub type Line =
   | concluded(Memory)
   | lacking(Fact)
 
+// The memory that this line lets the pilot overhear.
+pub fn Line.memory(self) -> Memory? {
+  match self {
+    :recalled(memory) | :concluded(memory) => memory
+    :premise(premise) => match premise.source {
+      :lit(bank) => Memory { fact: premise.fact, bank }
+      :said => none
+    }
+    :speech(_) | :lacking(_) => none
+  }
+}
+
+// Whether the line quotes nothing but a lit memory or what was just said.
+pub spec fn is_from_mind(line: Line, mind: Mind, prompt: Prompt) -> Bool {
+  match line {
+    :recalled(memory) => mind.memories.has(memory)
+    :premise(premise) => reason.is_true_to_source(mind, prompt, premise)
+    :concluded(_) => false
+    :speech(_) | :lacking(_) => true
+  }
+}
+
+// Whether the line states this conclusion or one of its premises.
+pub spec fn is_from_argument(line: Line, mind: Mind, conclusion: Conclusion) -> Bool {
+  line == :concluded(Memory { fact: conclusion.fact, bank: mind.light.brightest })
+    or (line is :premise(premise) and conclusion.premises.has(premise))
+}
+
 pub fn greeting(mind: Mind) -> Line {
   style = manner.of(mind.light)
   :speech(if mind.knows(:tamsin) { style.greeting_for_tamsin } else { style.greeting })
@@ -19,6 +47,12 @@ pub fn greeting(mind: Mind) -> Line {
 
 // The mind is the one that heard the prompt, from before the conclusions were stored.
 pub fn reply(mind: Mind, prompt: Prompt, conclusions: [Conclusion]) -> List<Line> {
+  // It quotes only what's in mind, and the arguments that it's given.
+  claim every line in result {
+    is_from_mind(line, mind, prompt)
+      or any conclusion in conclusions { is_from_argument(line, mind, conclusion) }
+  }
+
   drawn = conclusions.flat_map(conclusion => argue(mind, conclusion))
   match prompt {
     :ask(topic) => answer(mind, topic, drawn)
@@ -28,6 +62,10 @@ pub fn reply(mind: Mind, prompt: Prompt, conclusions: [Conclusion]) -> List<Line
 }
 
 fn argue(mind: Mind, conclusion: Conclusion) -> List<Line> {
+  claim every line in result {
+    line is :speech(_) or is_from_argument(line, mind, conclusion)
+  }
+
   fact = conclusion.fact
   var lines: List<Line> = [:speech(manner.of(mind.light).reasoning)]
   for premise in conclusion.premises { lines.push(:premise(premise)) }
@@ -41,6 +79,8 @@ fn argue(mind: Mind, conclusion: Conclusion) -> List<Line> {
 }
 
 fn answer(mind: Mind, topic: Topic, drawn: [Line]) -> List<Line> {
+  claim every line in result { drawn.has(line) or is_from_mind(line, mind, :ask(topic)) }
+
   style = manner.of(mind.light)
   memories = mind.recall(topic)
   if memories.is_empty() and drawn.is_empty() { return [:speech(style.at_a_loss)] }
@@ -89,6 +129,8 @@ fn account(mind: Mind) -> Text {
 }
 
 fn consider(mind: Mind, said: Fact, drawn: [Line]) -> List<Line> {
+  claim every line in result { drawn.has(line) or is_from_mind(line, mind, :repeat(said)) }
+
   style = manner.of(mind.light)
   if said.answer() is some(comfort) { return face_fear(mind, comfort) }
 
@@ -120,6 +162,8 @@ fn sketch(hunch: Hunch) -> List<Line> {
 }
 
 fn refuse(mind: Mind) -> List<Line> {
+  claim every line in result { is_from_mind(line, mind, :dock) }
+
   var lines: List<Line> = [:speech(manner.of(mind.light).refusal)]
 
   // Without the rule, it can't even say what the conditions are.
