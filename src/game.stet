@@ -32,6 +32,7 @@ pub fn Game.opening(self) -> Text { "{narration.opening}\n{@greeting()}{@status(
 
 // Whether this is the number of turns that the command takes, if it's given in this light.
 spec fn takes(action: Command, start: Light, turns: Int) -> Bool {
+  opaque
   match action {
     :talk(_) | :hello | :wait(:next_turn) => turns == 1
     :wait(:light(wanted)) => 0 <= turns < 8 and light_after(start, turns) == wanted
@@ -48,6 +49,7 @@ spec fn light_after(start: Light, turns: Int) -> Light {
 
 // Whether the later station has just the memories that this command leaves the earlier one with.
 spec fn learns(action: Command, before: Station, after: Station) -> Bool {
+  opaque
   :talk(prompt) = action else return after.memories == before.memories
   every memory: Memory {
     after.memories.has(memory)
@@ -75,18 +77,9 @@ pub fn Game.play(edit self, line: Str) -> Text {
     takes(action, (old @station).light, @turns - old @turns)
       and learns(action, old @station, @station)
       and @stage == stage_after(action, old @station, old @stage)
+      and (action is :talk(_) or @notebook == old @notebook)
   } else {
     self == old self
-  }
-
-  // The only statements that the station ever hears repeated are those in the notes.
-  claim before Station.hear(_, prompt) {
-    if prompt is :repeat(fact) { (old @notebook).has(fact) }
-  }
-
-  // Nothing goes into the notes unless the station's reply has just quoted it.
-  claim before Notebook.record(_, memory) {
-    last voice.reply returned lines and any spoken in lines { spoken.memory() == memory }
   }
 
   action = command.parse(line, @notebook) catch confusion {
@@ -94,6 +87,7 @@ pub fn Game.play(edit self, line: Str) -> Text {
   }
 
   text = @perform(action)
+  prove if @stage == :docked and old @stage != :docked { (old @station).is_convinced() }
   if @stage == :holding { text + @status() } else { text }
 }
 
@@ -107,6 +101,7 @@ fn Game.perform(edit self, action: Command) -> Text {
   claim takes(action, (old @station).light, @turns - old @turns)
   claim learns(action, old @station, @station)
   claim @stage == stage_after(action, old @station, old @stage)
+  claim action is :talk(_) or @notebook == old @notebook
 
   match action {
     :talk(prompt) => @talk(prompt)
@@ -135,6 +130,7 @@ fn Game.turn(edit self) {
 }
 
 fn Game.talk(edit self, prompt: Prompt) -> Text {
+  // The only statements that the station ever hears repeated are those in the notes.
   proved require if prompt is :repeat(fact) { @notebook.has(fact) }
   claim @stage
     == if prompt is :dock and (old @station).is_convinced() { :docked } else { old @stage }
@@ -142,10 +138,33 @@ fn Game.talk(edit self, prompt: Prompt) -> Text {
   claim @station.has_grown_from(old @station)
   claim learns(:talk(prompt), old @station, @station)
 
+  // Nothing goes into the notes unless the station's reply has just quoted it.
+  claim before Notebook.record(_, memory) {
+    last voice.reply returned lines and any spoken in lines { spoken.memory() == memory }
+  }
+
   awake = @station.mind()
   conclusions = @station.hear(prompt)
   lines = voice.reply(awake, prompt, conclusions)
-  for memory in lines.filter_map(line => line.memory()) { @notebook.record(memory) }
+  prove every memory: Memory {
+    if @notebook.lists(memory) { @station.memories.has(memory) }
+  }
+
+  prove every conclusion in conclusions {
+    @station.memories.has(Memory { fact: conclusion.fact, bank: awake.light.brightest })
+  }
+
+  prove every line in lines {
+    if line.memory() is some(memory) { @station.memories.has(memory) }
+  }
+
+  for line in lines {
+    invariant every memory: Memory {
+      if @notebook.lists(memory) { @station.memories.has(memory) }
+    }
+
+    if line.memory() is some(memory) { @notebook.record(memory) }
+  }
 
   var text = screen.reply(@notebook, lines)
   if conclusions.any(conclusion => conclusion.fact == :cleared) {

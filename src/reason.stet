@@ -119,7 +119,7 @@ spec fn has_grounds(mind: Mind, prompt: Prompt, fact: Fact) -> Bool {
     and every premise in fact.premises() { prompt == :repeat(premise) or is_lit(mind, premise) }
 }
 
-spec fn is_lit(mind: Mind, fact: Fact) -> Bool {
+pub spec fn is_lit(mind: Mind, fact: Fact) -> Bool {
   any memory in mind.memories { memory.fact == fact }
 }
 

@@ -44,6 +44,8 @@ pub fn Light.next(self) -> Light { Light.all[(Int(self) + 1) % Light.all.size] }
 
 // One whole tumble, starting with this light.
 pub fn Light.onward(self) -> List<Light> {
+  claim every light: Light { result.has(light) }
+
   List.filled_by(Light.all.size, turns => Light.all[(Int(self) + turns) % Light.all.size])
 }
 

@@ -7,6 +7,10 @@ import ./sky { Light }
 pub type Station { pub readonly light: Light, pub readonly memories: List<Memory> }
   // No memory is ever erased, altered or moved, and only the brightest bank gains any.
   claim every method { @has_grown_from(old self) }
+  // So it always has its first memories, each in its own bank.
+  claim every fact: Fact {
+    if fact.origin() is some(bank) { @memories.has(Memory { fact, bank }) }
+  }
 
 pub spec fn Station.has_grown_from(self, earlier: Station) -> Bool {
   earlier.memories.size <= @memories.size
@@ -14,9 +18,11 @@ pub spec fn Station.has_grown_from(self, earlier: Station) -> Bool {
     and @memories[earlier.memories.size..].all(memory => memory.bank == earlier.light.brightest)
 }
 
-spec fn Station.is_awake(self, fact: Fact) -> Bool {
-  any memory in @memories { memory.fact == fact and @light.shines_on(memory.bank) }
+pub spec fn Station.wakes(self, fact: Fact, light: Light) -> Bool {
+  any memory in @memories { memory.fact == fact and light.shines_on(memory.bank) }
 }
+
+spec fn Station.is_awake(self, fact: Fact) -> Bool { @wakes(fact, @light) }
 
 spec fn Station.vouches_for(self, premise: Premise, prompt: Prompt) -> Bool {
   match premise.source {
@@ -25,14 +31,16 @@ spec fn Station.vouches_for(self, premise: Premise, prompt: Prompt) -> Bool {
   }
 }
 
-pub spec fn Station.is_convinced(self) -> Bool {
-  @is_awake(:rule)
-    and @is_awake(:tamsin)
-    and @is_awake(:berth_free)
-    and @is_awake(:saved)
-    and (@is_awake(:grown) or not @is_awake(:impostor))
-    and (@is_awake(:escaped) or not @is_awake(:killed))
-    and (@is_awake(:deaf) or not @is_awake(:abandoned))
+pub spec fn Station.is_convinced(self) -> Bool { @is_convinced_in(@light) }
+
+pub spec fn Station.is_convinced_in(self, light: Light) -> Bool {
+  @wakes(:rule, light)
+    and @wakes(:tamsin, light)
+    and @wakes(:berth_free, light)
+    and @wakes(:saved, light)
+    and (@wakes(:grown, light) or not @wakes(:impostor, light))
+    and (@wakes(:escaped, light) or not @wakes(:killed, light))
+    and (@wakes(:deaf, light) or not @wakes(:abandoned, light))
 }
 
 pub fn Station.new() -> Station {
@@ -97,6 +105,12 @@ pub fn Station.hear(edit self, prompt: Prompt) -> List<Conclusion> {
   awake = @mind()
   prove every fact: Fact { awake.knows(fact) == @is_awake(fact) }
   conclusions = reason.conclude(awake, prompt)
+  prove conclusions.any(drawn => drawn.fact == :cleared)
+      == (prompt is :dock and @is_convinced()) by {
+    prove every fact: Fact { reason.is_lit(awake, fact) == @wakes(fact, @light) }
+    unfold reason.should_draw(awake, prompt, :cleared)
+  }
+
   bank = @light.brightest
   @memories.append(conclusions.map(conclusion => Memory { fact: conclusion.fact, bank }))
   conclusions
