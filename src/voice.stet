@@ -40,6 +40,19 @@ pub spec fn is_from_argument(line: Line, mind: Mind, conclusion: Conclusion) -> 
     or (line is :premise(premise) and conclusion.premises.has(premise))
 }
 
+pub spec fn states(lines: [Line], mind: Mind, conclusion: Conclusion) -> Bool {
+  lines.has(:concluded(Memory { fact: conclusion.fact, bank: mind.light.brightest }))
+    and every premise in conclusion.premises { lines.has(:premise(premise)) }
+}
+
+pub spec fn recalls_all(lines: [Line], mind: Mind, topic: Topic) -> Bool {
+  every memory in mind.memories {
+    if memory.fact.topic == topic {
+      any line in lines { line is :recalled(lit) and lit.fact == memory.fact }
+    }
+  }
+}
+
 pub fn greeting(mind: Mind) -> Line {
   style = manner.of(mind.light)
   :speech(if mind.knows(:tamsin) { style.greeting_for_tamsin } else { style.greeting })
@@ -53,6 +66,10 @@ pub fn reply(mind: Mind, prompt: Prompt, conclusions: [Conclusion]) -> List<Line
       or any conclusion in conclusions { is_from_argument(line, mind, conclusion) }
   }
 
+  // It states each conclusion and all its premises, and answers a question with all that's lit.
+  claim every conclusion in conclusions { states(result, mind, conclusion) }
+  claim if prompt is :ask(topic) { recalls_all(result, mind, topic) }
+
   drawn = conclusions.flat_map(conclusion => argue(mind, conclusion))
   match prompt {
     :ask(topic) => answer(mind, topic, drawn)
@@ -65,6 +82,8 @@ fn argue(mind: Mind, conclusion: Conclusion) -> List<Line> {
   claim every line in result {
     line is :speech(_) or is_from_argument(line, mind, conclusion)
   }
+
+  claim states(result, mind, conclusion)
 
   fact = conclusion.fact
   var lines: List<Line> = [:speech(manner.of(mind.light).reasoning)]
@@ -80,13 +99,17 @@ fn argue(mind: Mind, conclusion: Conclusion) -> List<Line> {
 
 fn answer(mind: Mind, topic: Topic, drawn: [Line]) -> List<Line> {
   claim every line in result { drawn.has(line) or is_from_mind(line, mind, :ask(topic)) }
+  claim every line in drawn { result.has(line) }
+  claim recalls_all(result, mind, topic)
 
   style = manner.of(mind.light)
   memories = mind.recall(topic)
   if memories.is_empty() and drawn.is_empty() { return [:speech(style.at_a_loss)] }
 
   var lines: List<Line> = [:speech(if topic == :crew { account(mind) } else { style.obliging })]
-  for memory in memories {
+  for at, memory in memories {
+    invariant every done in memories[..at] { lines.has(:recalled(done)) }
+
     lines.push(:recalled(memory))
 
     // The account has covered the crew, so it lingers only over the brightest bank's memory of
@@ -102,6 +125,7 @@ fn answer(mind: Mind, topic: Topic, drawn: [Line]) -> List<Line> {
     lines.push(:recalled(belief))
   }
 
+  prove recalls_all(lines, mind, topic)
   lines + drawn
 }
 
@@ -130,9 +154,10 @@ fn account(mind: Mind) -> Text {
 
 fn consider(mind: Mind, said: Fact, drawn: [Line]) -> List<Line> {
   claim every line in result { drawn.has(line) or is_from_mind(line, mind, :repeat(said)) }
+  claim every line in drawn { result.has(line) }
 
   style = manner.of(mind.light)
-  if said.answer() is some(comfort) { return face_fear(mind, comfort) }
+  if said.answer() is some(comfort) { return drawn + face_fear(mind, comfort) }
 
   var lines = copy drawn
   for at, hunch in reason.hunches(mind, :repeat(said)) {
