@@ -1,6 +1,9 @@
 // One visit to the station: takes the player's lines, and returns the text to print.
+part proofs/game
+
 import ./command { Command, Until }
 import ./ending
+import ./facts { Fact }
 import ./hint
 import ./mind { Memory }
 import ./narration
@@ -9,7 +12,7 @@ import ./reason { Prompt }
 import ./screen
 import ./sky { Light }
 import ./station { Station }
-import ./voice
+import ./voice { Line }
 
 pub type Stage = holding | docked | left
 
@@ -24,6 +27,11 @@ pub type Game {
   // Each note is something that the station really holds, in every bank that the note names.
   claim every memory: Memory {
     if @notebook.lists(memory) { @station.memories.has(memory) }
+  }
+  // It has no conclusion that the pilot wasn't told of, along with all its premises.
+  claim @notebook.is_complete()
+  claim every memory in @station.memories {
+    memory.fact.origin() is not none or @notebook.has(memory.fact)
   }
 
 pub fn Game.new() -> Game { Game { station: Station(), notebook: Notebook() } }
@@ -158,13 +166,19 @@ fn Game.talk(edit self, prompt: Prompt) -> Text {
     if line.memory() is some(memory) { @station.memories.has(memory) }
   }
 
-  for line in lines {
-    invariant every memory: Memory {
-      if @notebook.lists(memory) { @station.memories.has(memory) }
-    }
-
-    if line.memory() is some(memory) { @notebook.record(memory) }
+  note_down(edit @notebook, lines)
+  prove every conclusion in conclusions { @notebook.has(conclusion.fact) }
+  prove every conclusion in conclusions {
+    every premise in conclusion.premises { @notebook.has(premise.fact) }
   }
+
+  prove every conclusion in conclusions { @notebook.has_premises_of(conclusion.fact) }
+  prove every memory in @station.memories {
+    memory.fact.origin() is not none or @notebook.has(memory.fact)
+  }
+
+  prove every memory in @station.memories { @notebook.has_premises_of(memory.fact) }
+  proof notes_are_complete(@notebook, @station)
 
   var text = screen.reply(@notebook, lines)
   if conclusions.any(conclusion => conclusion.fact == :cleared) {
@@ -174,6 +188,34 @@ fn Game.talk(edit self, prompt: Prompt) -> Text {
 
   @turn()
   text
+}
+
+fn note_down(edit notebook: Notebook, lines: [Line]) {
+  claim every memory: Memory {
+    notebook.lists(memory)
+      == ((old notebook).lists(memory) or any line in lines { line.memory() == memory })
+  }
+
+  claim every fact: Fact {
+    notebook.has(fact) == ((old notebook).has(fact) or quotes(lines, fact))
+  }
+
+  for at, line in lines {
+    invariant every memory: Memory {
+      notebook.lists(memory)
+        == ((old notebook).lists(memory) or any done in lines[..at] { done.memory() == memory })
+    }
+
+    invariant every fact: Fact {
+      notebook.has(fact) == ((old notebook).has(fact) or quotes(lines[..at], fact))
+    }
+
+    if line.memory() is some(memory) { notebook.record(memory) }
+  }
+}
+
+spec fn quotes(lines: [Line], fact: Fact) -> Bool {
+  any line in lines { line.memory() is some(memory) and memory.fact == fact }
 }
 
 fn Game.wait(edit self, until: Until) -> Text {

@@ -24,6 +24,17 @@ pub spec fn Notebook.lists(self, memory: Memory) -> Bool {
   any note in @notes { note.fact == memory.fact and note.banks.has(memory.bank) }
 }
 
+pub spec fn Notebook.has_premises_of(self, fact: Fact) -> Bool {
+  every premise in fact.premises() { @has(premise) }
+}
+
+// Whether each noted conclusion can be shown with its premises' numbers.
+pub spec fn Notebook.is_complete(self) -> Bool {
+  every fact: Fact {
+    if @has(fact) { @has_premises_of(fact) }
+  }
+}
+
 pub fn Notebook.new() -> Notebook { Notebook { notes: [] } }
 
 pub fn Notebook.record(edit self, memory: Memory) {
