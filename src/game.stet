@@ -73,6 +73,10 @@ spec fn stage_after(action: Command, station: Station, stage: Stage) -> Stage {
 }
 
 pub fn Game.play(edit self, line: Str) -> Text {
+  // Every line gets a reply.
+  claim never panics except [count_turn]
+  claim terminates
+
   // No line of any kind docks the ship unless the station was convinced when it was typed.
   claim if @stage == :docked and old @stage != :docked { (old @station).is_convinced() }
 
@@ -134,8 +138,11 @@ fn Game.perform(edit self, action: Command) -> Text {
 
 fn Game.turn(edit self) {
   @station.turn()
-  @turns += 1
+  @turns = count_turn(@turns)
 }
+
+// This has a function to itself since it's the one thing that could panic, after 2^63 turns.
+fn count_turn(turns: Int) -> Int { turns + 1 }
 
 fn Game.talk(edit self, prompt: Prompt) -> Text {
   // The only statements that the station ever hears repeated are those in the notes.
@@ -183,7 +190,7 @@ fn Game.talk(edit self, prompt: Prompt) -> Text {
   var text = screen.reply(@notebook, lines)
   if conclusions.any(conclusion => conclusion.fact == :cleared) {
     @stage = :docked
-    text.add(ending.scene(@station, @turns + 1))
+    text.add(ending.scene(@station, count_turn(@turns)))
   }
 
   @turn()

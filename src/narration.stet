@@ -43,6 +43,10 @@ pub const help = """
 pub const farewell = "You back away. Behind you, the station goes on turning.\n"
 
 pub fn explain(confusion: Confusion, notebook: Notebook) -> Text {
+  proved require if confusion is :several_matches(facts) {
+    every fact in facts { notebook.has(fact) }
+  }
+
   match confusion {
     :unknown_line => screen.paragraph(
       "The station trusts only its own words. Ask it something, or repeat a note. \"help\" says how."

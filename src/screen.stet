@@ -30,10 +30,15 @@ pub fn status(light: Light) -> Text {
 }
 
 fn number(notebook: Notebook, fact: Fact) -> Int {
+  proved require notebook.has(fact)
+  claim never panics
+
   notebook.number_of(fact) else panic("a statement is noted before it's shown")
 }
 
 pub fn quote(notebook: Notebook, fact: Fact, source: Str, mark: Str = "") -> Text {
+  proved require notebook.has(fact)
+
   label = "[{number(notebook, fact)}]"
   prefix = "{mark.pad_start(4)} {label.pad_start(4)} "
   if prefix.size + fact.statement.size + " ({source})".size <= width {
@@ -46,12 +51,24 @@ pub fn quote(notebook: Notebook, fact: Fact, source: Str, mark: Str = "") -> Tex
 
 // Adds a conclusion's premises to the banks that hold it, as in "LOG, from 3 + 5".
 pub fn with_premises(notebook: Notebook, fact: Fact, banks: Str) -> Text {
+  proved require notebook.has_premises_of(fact)
+
   if not fact.is_conclusion() { return copy banks }
   numbers = fact.premises().map(premise => "{number(notebook, premise)}")
   "{banks}, from {numbers.join(" + ")}"
 }
 
+pub spec fn can_show(notebook: Notebook, line: Line) -> Bool {
+  match line {
+    :recalled(memory) | :concluded(memory) => notebook.has(memory.fact)
+    :premise(premise) => notebook.has(premise.fact)
+    :speech(_) | :lacking(_) => true
+  }
+}
+
 pub fn reply(notebook: Notebook, lines: [Line]) -> Text {
+  proved require notebook.is_complete() and every line in lines { can_show(notebook, line) }
+
   lines
     .map(line => match line {
       :speech(text) => paragraph("{text}\"", "\"")
@@ -79,6 +96,8 @@ fn topic_word(topic: Topic) -> Str {
 
 // Lists every note with the banks that it's known to be in, and marks those that are awake.
 pub fn notes(notebook: Notebook, light: Light) -> Text {
+  proved require notebook.is_complete()
+
   if notebook.notes.is_empty() { return "You have no notes yet. Ask the station something.\n" }
 
   var out = "Your notes. Those with a + are in a bank that's lit now.\n"
@@ -92,6 +111,8 @@ pub fn notes(notebook: Notebook, light: Light) -> Text {
 }
 
 pub fn why(notebook: Notebook, fact: Fact) -> Text {
+  proved require notebook.is_complete() and notebook.has(fact)
+
   if fact.origin() is some(bank) {
     return "That's no conclusion. It has always remembered it.\n"
       + quote(notebook, fact, bank.label)
@@ -120,6 +141,8 @@ pub fn chart(now: Light, turns: Int) -> Text {
 }
 
 pub fn advice(notebook: Notebook, now: Light, move: Move) -> Text {
+  proved require if move.prompt is :repeat(fact) { notebook.has(fact) }
+
   line = match move.prompt {
     :ask(topic) => "ask {topic_word(topic)}"
     :repeat(fact) => "say {number(notebook, fact)}"
