@@ -1,5 +1,5 @@
 // One visit to the station: takes the player's lines, and returns the text to print.
-part proofs/game
+part proofs/game, proofs/winning
 
 import ./command { Command, Until }
 import ./ending
@@ -10,7 +10,7 @@ import ./narration
 import ./notebook { Notebook }
 import ./reason { Prompt }
 import ./screen
-import ./sky { Light }
+import ./sky { Bank, Light }
 import ./station { Station }
 import ./voice { Line }
 
@@ -67,6 +67,17 @@ spec fn learns(action: Command, before: Station, after: Station) -> Bool {
   }
 }
 
+// No note is lost, and a question gets a note of everything on its topic that was lit.
+spec fn takes_notes(prompt: Prompt, before: Game, after: Notebook) -> Bool {
+  opaque
+  every fact: Fact {
+    if before.notebook.has(fact)
+        or (prompt == :ask(fact.topic) and before.station.wakes(fact, before.station.light)) {
+      after.has(fact)
+    }
+  }
+}
+
 spec fn stage_after(action: Command, station: Station, stage: Stage) -> Stage {
   if action == :talk(:dock) and station.is_convinced() { return :docked }
   if action is :quit { :left } else { stage }
@@ -89,7 +100,11 @@ pub fn Game.play(edit self, line: Str) -> Text {
     takes(action, (old @station).light, @turns - old @turns)
       and learns(action, old @station, @station)
       and @stage == stage_after(action, old @station, old @stage)
-      and (action is :talk(_) or @notebook == old @notebook)
+      and if action is :talk(prompt) {
+        takes_notes(prompt, old self, @notebook)
+      } else {
+        @notebook == old @notebook
+      }
   } else {
     self == old self
   }
@@ -113,7 +128,14 @@ fn Game.perform(edit self, action: Command) -> Text {
   claim takes(action, (old @station).light, @turns - old @turns)
   claim learns(action, old @station, @station)
   claim @stage == stage_after(action, old @station, old @stage)
-  claim action is :talk(_) or @notebook == old @notebook
+  claim if action is :talk(prompt) {
+    takes_notes(prompt, old self, @notebook)
+  } else {
+    @notebook == old @notebook
+  }
+
+  claim never panics except [count_turn]
+  claim terminates
 
   match action {
     :talk(prompt) => @talk(prompt)
@@ -152,6 +174,7 @@ fn Game.talk(edit self, prompt: Prompt) -> Text {
   claim @turns == old @turns + 1
   claim @station.has_grown_from(old @station)
   claim learns(:talk(prompt), old @station, @station)
+  claim takes_notes(prompt, old self, @notebook)
 
   // Nothing goes into the notes unless the station's reply has just quoted it.
   claim before Notebook.record(_, memory) {
@@ -186,6 +209,17 @@ fn Game.talk(edit self, prompt: Prompt) -> Text {
 
   prove every memory in @station.memories { @notebook.has_premises_of(memory.fact) }
   proof notes_are_complete(@notebook, @station)
+  prove every memory in awake.memories {
+    if prompt == :ask(memory.fact.topic) { quotes(lines, memory.fact) }
+  }
+
+  prove every fact: Fact {
+    if (old @station).wakes(fact, awake.light) {
+      any memory in awake.memories { memory.fact == fact }
+    }
+  }
+
+  prove takes_notes(prompt, old self, @notebook)
 
   var text = screen.reply(@notebook, lines)
   if conclusions.any(conclusion => conclusion.fact == :cleared) {

@@ -163,8 +163,12 @@ fn wander(seed: u64, length: u8) -> Game {
 
 test "whatever has been said, the hints still win" (seed: u64, length: u8) {
   set_time_limit(120s)
-  var game = wander(seed, length)
+  var game = wander(seed, length), proved_player = copy game
   _ = game.follow_hints()
+
+  // Typing the hints makes the very moves that are proved to win.
+  proved_player.win_by_hints()
+  expect game == proved_player
 }
 
 // The printed text with each wrapped row joined to the one that it continues.

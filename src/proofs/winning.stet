@@ -1,0 +1,147 @@
+// Why nothing that the pilot says can make the game impossible to win. The program never calls
+// these functions. They stand for a player who does what each hint says.
+part of game
+
+// From any game at all, following the hints comes to an end, and ends in the berth.
+pub fn Game.win_by_hints(edit self) {
+  claim never panics except [count_turn]
+  claim terminates
+  claim @stage == :docked
+
+  while @stage != :docked {
+    decreases if @stage == :docked { 0 } else { 1 + left_to_learn(@station, @notebook) }
+
+    @take_hint()
+  }
+}
+
+fn Game.take_hint(edit self) {
+  claim never panics except [count_turn]
+  claim terminates
+  claim @stage == :docked
+    or left_to_learn(@station, @notebook) < left_to_learn(old @station, old @notebook)
+
+  move = hint.next_move(@station, @notebook)
+  _ = @perform(:wait(:light(move.light)))
+  prove @station.light == move.light and @station.memories == (old @station).memories
+  prove hint.is_useful(move, @station, @notebook)
+  spec waited = @station
+  _ = @perform(:talk(move.prompt))
+  prove every memory: Memory {
+    if waited.memories.has(memory) { @station.memories.has(memory) }
+  }
+
+  prove if move.prompt is :repeat(said) {
+    every fact: Fact {
+      if hint.can_draw(fact, said, move.light, waited) {
+        @station.memories.has(Memory { fact, bank: move.light.brightest })
+      }
+    }
+  } by {
+    if move.prompt is :repeat(said) { repeating_works(said, waited, @station) }
+  }
+
+  prove @stage == :docked or has_learned(old @station, old @notebook, @station, @notebook)
+  prove @stage == :docked
+      or left_to_learn(@station, @notebook) < left_to_learn(old @station, old @notebook) by {
+    if @stage != :docked {
+      learning_leaves_less(old @station, old @notebook, @station, @notebook)
+    }
+  }
+}
+
+proof fn repeating_works(said: Fact, before: Station, after: Station) {
+  require learns(:talk(:repeat(said)), before, after)
+  claim every fact: Fact {
+    if hint.can_draw(fact, said, before.light, before) {
+      after.memories.has(Memory { fact, bank: before.light.brightest })
+    }
+  }
+
+  awake = before.mind()
+  prove every fact: Fact {
+    reason.is_lit(awake, fact) == before.wakes(fact, before.light)
+  }
+
+  prove every fact: Fact {
+    if hint.can_draw(fact, said, before.light, before)
+        and not before.memories.has(Memory { fact, bank: before.light.brightest }) {
+      reason.should_draw(awake, :repeat(said), fact)
+    }
+  } by {
+    unfold reason.should_draw(awake, :repeat(said), fact)
+  }
+}
+
+// The notes that haven't been taken, and the places in the banks that haven't been filled.
+spec fn left_to_learn(station: Station, notebook: Notebook) -> Int {
+  opaque
+
+  claim result >= 0
+
+  Fact.all.count(fact => not notebook.has(fact))
+    + all_memories().count(memory => not station.memories.has(memory))
+}
+
+spec fn all_memories() -> [Memory] {
+  opaque
+
+  claim every memory: Memory { result.has(memory) }
+
+  prove every memory: Memory {
+    Bank.all.has(memory.bank) and places_in(memory.bank).has(memory)
+  }
+
+  Bank.all.flat_map(bank => places_in(bank))
+}
+
+spec fn places_in(bank: Bank) -> [Memory] {
+  opaque
+
+  claim every memory: Memory { memory.bank != bank or result.has(memory) }
+
+  Fact.all.map(fact => Memory { fact, bank })
+}
+
+// Nothing has been lost, and there's a new note or a new memory.
+spec fn has_learned(
+  earlier: Station,
+  noted: Notebook,
+  station: Station,
+  notebook: Notebook,
+) -> Bool {
+  (every fact: Fact { notebook.has(fact) or not noted.has(fact) })
+    and (every memory: Memory {
+      station.memories.has(memory) or not earlier.memories.has(memory)
+    })
+    and ((any fact: Fact { notebook.has(fact) and not noted.has(fact) }) or any memory: Memory {
+      station.memories.has(memory) and not earlier.memories.has(memory)
+    })
+}
+
+proof fn learning_leaves_less(
+  earlier: Station,
+  noted: Notebook,
+  station: Station,
+  notebook: Notebook,
+) {
+  require has_learned(earlier, noted, station, notebook)
+  claim left_to_learn(station, notebook) < left_to_learn(earlier, noted)
+
+  prove every memory: Memory { all_memories().has(memory) }
+
+  counts_fewer(Fact.all, fact => not notebook.has(fact), fact => not noted.has(fact))
+  counts_fewer(
+    all_memories(),
+    memory => not station.memories.has(memory),
+    memory => not earlier.memories.has(memory),
+  )
+}
+
+proof fn counts_fewer<T: Exact>(items: [T], narrow: fn(T) -> Bool, wide: fn(T) -> Bool) {
+  require every item in items { wide(item) or not narrow(item) }
+  claim items.count(narrow) <= items.count(wide)
+  claim if any item in items { wide(item) and not narrow(item) } {
+    items.count(narrow) < items.count(wide)
+  }
+}
