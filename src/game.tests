@@ -28,6 +28,24 @@ test "talking and waiting turn the station, and nothing else does" {
   expect game.station.light == :curious
 }
 
+test "the status line shows each light of the tumble, and then starts again" {
+  var game = Game()
+  for status in [
+    "1 of 8, courteous: *EYES* PROCEDURE HOME",
+    "2 of 8, curious: *LOG* EYES HOME",
+    "3 of 8, fond: *NAMES* LOG HOME",
+    "4 of 8, mourning: *GRIEF* NAMES LOG",
+    "5 of 8, haunted: *EYES* GRIEF LOG",
+    "6 of 8, wary: *PROCEDURE* EYES GRIEF",
+    "7 of 8, solemn: *NAMES* PROCEDURE GRIEF",
+    "8 of 8, motherly: *HOME* NAMES PROCEDURE",
+    "1 of 8, courteous: *EYES* PROCEDURE HOME",
+  ] {
+    expect game.play("") == "\n-- Light {status} --\n"
+    _ = game.play("wait")
+  }
+}
+
 test "the notes say where each statement is, and which are awake" {
   var game = after(["wait for 3", "ask me"])
   expect game.reply_to("notes") == """
@@ -76,6 +94,20 @@ fn convinced() -> Game {
   }
 
   game
+}
+
+test "a conclusion names its premises when it's recalled, and when it's a premise itself" {
+  var game = after(["wait for 3", "ask crew", "wait for 6", "say six people"])
+  expect game.reply_to("ask crew").contains("[5] The crew are missing. (PROCEDURE, from 1 + 4)")
+
+  for line in ["wait for 6", "say missing"] { _ = game.play(line) }
+  expect game.reply_to("why 10") == """
+          [5] The crew are missing. (concluded, from 1 + 4)
+          [8] The lifeboat is gone from its cradle in lock four. (remembered)
+          [9] The lifeboat won't launch until everyone is strapped in. (remembered)
+      so [10] The whole crew left in the lifeboat. (concluded)
+
+    """
 }
 
 test "it can be won in any light that wakes PROCEDURE, each with its own welcome" {

@@ -27,6 +27,24 @@ test "the account of the crew changes with the light, and with what it has concl
   expect openings.size == 8 * stages.size
 }
 
+test "every kind of reply opens in the manner of its light" {
+  light = each(Light.all)
+  style = manner.of(light)
+  awake = mind_in(light, [])
+  expect greeting(awake) == :speech(style.greeting)
+  expect greeting(mind_in(light, [:tamsin])) == :speech(style.greeting_for_tamsin)
+  expect respond(awake, :dock)[0] == :speech(style.refusal)
+  expect respond(awake, :ask(:storm))[0]
+    == :speech(if awake.recall(:storm).is_empty() { style.at_a_loss } else { style.obliging })
+  expect respond(Mind { light, memories: [] }, :ask(:storm)) == [:speech(style.at_a_loss)]
+  expect respond(awake, :repeat(:shield))[0] == :speech(style.puzzled)
+  expect respond(awake, :repeat(:late)) == [:speech(style.unmoved)]
+  expect respond(mind_in(light, [:escaped]), :repeat(:tamsin))[0] == :speech(style.reasoning)
+  expect respond(awake, :ask(:crew))[0] == :speech(style.account)
+  expect respond(mind_in(light, [:escaped]), :ask(:crew))[0] == :speech(style.account_of_escape)
+  expect respond(mind_in(light, [:survived]), :ask(:crew))[0] == :speech(style.account_of_survival)
+}
+
 test "an account is made from its firmest belief, which is listed under it once" {
   light = each(Light.all)
   beliefs = [Fact.missing, :killed, :escaped, :saved, :survived]
