@@ -114,7 +114,6 @@ pub fn Game.play(edit self, line: Str) -> Text {
   }
 
   text = @perform(action)
-  prove if @stage == :docked and old @stage != :docked { (old @station).is_convinced() }
   if @stage == :holding { text + @status() } else { text }
 }
 
@@ -184,6 +183,8 @@ fn Game.talk(edit self, prompt: Prompt) -> Text {
   awake = @station.mind()
   conclusions = @station.hear(prompt)
   lines = voice.reply(awake, prompt, conclusions)
+
+  // The station holds all that was noted before, and all that this reply quotes.
   prove every memory: Memory {
     if @notebook.lists(memory) { @station.memories.has(memory) }
   }
@@ -197,18 +198,17 @@ fn Game.talk(edit self, prompt: Prompt) -> Text {
   }
 
   note_down(edit @notebook, lines)
+
+  // The reply has each new conclusion and its premises, so the notes do too.
   prove every conclusion in conclusions { @notebook.has(conclusion.fact) }
   prove every conclusion in conclusions {
     every premise in conclusion.premises { @notebook.has(premise.fact) }
   }
 
   prove every conclusion in conclusions { @notebook.has_premises_of(conclusion.fact) }
-  prove every memory in @station.memories {
-    memory.fact.origin() is not none or @notebook.has(memory.fact)
-  }
-
-  prove every memory in @station.memories { @notebook.has_premises_of(memory.fact) }
   proof notes_are_complete(@notebook, @station)
+
+  // It also has all that was lit on a question's topic.
   prove every memory in awake.memories {
     if prompt == :ask(memory.fact.topic) { quotes(lines, memory.fact) }
   }
@@ -218,8 +218,6 @@ fn Game.talk(edit self, prompt: Prompt) -> Text {
       any memory in awake.memories { memory.fact == fact }
     }
   }
-
-  prove takes_notes(prompt, old self, @notebook)
 
   var text = screen.reply(@notebook, lines)
   if conclusions.any(conclusion => conclusion.fact == :cleared) {
@@ -242,11 +240,6 @@ fn note_down(edit notebook: Notebook, lines: [Line]) {
   }
 
   for at, line in lines {
-    invariant every memory: Memory {
-      notebook.lists(memory)
-        == ((old notebook).lists(memory) or any done in lines[..at] { done.memory() == memory })
-    }
-
     invariant every fact: Fact {
       notebook.has(fact) == ((old notebook).has(fact) or quotes(lines[..at], fact))
     }

@@ -134,7 +134,6 @@ fn Planner.draws_of(self, fact: Fact) -> List<Draw> {
 
   var draws = List<Draw>()
   for at, light in @lights {
-    invariant every draw in draws { is_way_to_draw(draw, fact, @station, @notebook) }
     invariant if fact.origin() is none and @lights[..at].has(sure_light(fact)) {
       any draw in draws { draw.bank == sure_bank(fact) }
     }

@@ -167,8 +167,6 @@ pub fn conclude(mind: Mind, prompt: Prompt) -> List<Conclusion> {
 proof fn draws_by_the_rules(mind: Mind, prompt: Prompt) {
   claim every fact: Fact {
     is_drawn(mind, prompt, fact) == should_draw(mind, prompt, fact)
-  } by {
-    cases fact
   }
 }
 

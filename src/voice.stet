@@ -125,7 +125,6 @@ fn answer(mind: Mind, topic: Topic, drawn: [Line]) -> List<Line> {
     lines.push(:recalled(belief))
   }
 
-  prove recalls_all(lines, mind, topic)
   lines + drawn
 }
 

@@ -13,6 +13,4 @@ proof fn notes_are_complete(notebook: Notebook, station: Station) {
   prove every note in notebook.notes {
     notebook.lists(Memory { fact: note.fact, bank: note.banks[0] })
   }
-
-  prove every note in notebook.notes { notebook.has_premises_of(note.fact) }
 }

@@ -26,13 +26,11 @@ spec fn sure_premise(fact: Fact) -> Fact {
 
 proof fn sure_way_works(fact: Fact) {
   require is_planned(fact) and fact.is_conclusion()
-  claim fact.premises().has(sure_premise(fact)) by { cases fact }
+  claim fact.premises().has(sure_premise(fact))
   claim every premise in fact.premises() {
     is_planned(premise)
       and Int(premise) < Int(fact)
       and (premise == sure_premise(fact) or sure_light(fact).shines_on(sure_bank(premise)))
-  } by {
-    cases fact
   }
 }
 

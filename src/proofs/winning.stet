@@ -23,6 +23,8 @@ fn Game.take_hint(edit self) {
 
   move = hint.next_move(@station, @notebook)
   _ = @perform(:wait(:light(move.light)))
+
+  // Waiting changes nothing but the light, so the move is still of use.
   prove @station.light == move.light and @station.memories == (old @station).memories
   prove hint.is_useful(move, @station, @notebook)
   spec waited = @station
@@ -59,10 +61,6 @@ proof fn repeating_works(said: Fact, before: Station, after: Station) {
   }
 
   awake = before.mind()
-  prove every fact: Fact {
-    reason.is_lit(awake, fact) == before.wakes(fact, before.light)
-  }
-
   prove every fact: Fact {
     if hint.can_draw(fact, said, before.light, before)
         and not before.memories.has(Memory { fact, bank: before.light.brightest }) {
@@ -128,9 +126,10 @@ proof fn learning_leaves_less(
   require has_learned(earlier, noted, station, notebook)
   claim left_to_learn(station, notebook) < left_to_learn(earlier, noted)
 
-  prove every memory: Memory { all_memories().has(memory) }
-
+  // Neither count can rise, and the one with the new item falls.
   counts_fewer(Fact.all, fact => not notebook.has(fact), fact => not noted.has(fact))
+
+  // The prover finds this half by itself, but the argument needs both.
   counts_fewer(
     all_memories(),
     memory => not station.memories.has(memory),
