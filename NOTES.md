@@ -13,17 +13,22 @@
 5. Its manner, and its account of the crew, differ in every combination of lit banks.
 6. It lets me dock when I've convinced it, and never before.
 7. Nothing that I say can make the game impossible to win.
+8. I can repeat only what the station has said, and each of my notes is something that it holds.
 
 ## Other rules that a player would notice
 - The station thinks only about what the line brings up, and takes one step at a time. Waiting draws
   no conclusions.
 - A question draws a conclusion on its topic if every premise is lit, and no copy of it is.
+- A repeated premise draws a true conclusion if the other premises are lit, and the brightest bank
+  doesn't have it yet. The clearance is the exception, since you have to ask for it.
 - A repeated statement isn't stored. Only the conclusions that it leads to are.
 - The station can't tell that a dark bank holds a conclusion, so it may discover it again.
-- A fear is a false conclusion, and is as permanent as any other. It doesn't arise while its answer
-  is in mind, and it stops a docking only while it's lit and its answer isn't.
+- A fear is a false conclusion, and is as permanent as any other. It doesn't arise while a copy of
+  it is lit, or while its answer is in mind or is being drawn in the same reply. It stops a docking
+  only while it's lit and its answer isn't.
 - The accounts of the crew are the station's guesses, and aren't stored. The lit memories that each
-  is made from are listed under it.
+  is made from are listed under it. It goes by the first of these that's lit: the lifeboat made port,
+  it saved them, they left in the lifeboat, it killed them, they're missing.
 - The station knows what an unfinished argument lacks, and asks for it without giving the answer. Its
   question may name the cabins, the lifeboat, the berth or signing out, but no other detail from a
   dark bank. The advice in brackets after that question, the notes and the hints are the pilot's or

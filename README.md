@@ -35,20 +35,41 @@ story, it can conclude some terrible things.
 The last two rows cost no turn.
 
 ## What's proved
-- Each conclusion lists all its premises, and each premise was either just said or already in the
-  lit bank that's named. The conclusion is stored in the brightest bank.
-- No memory is ever erased, altered or moved, and only the brightest bank gains any.
-- Repeating a premise of a true conclusion while its other premises are lit always leaves that
-  conclusion in the brightest bank. The clearance is the exception, since you have to ask for it.
-- A request to dock succeeds exactly when the docking rule and its three conditions are lit, and
-  every lit fear has its answer lit too. No line docks you at any other time.
-- The tumble has eight lights in a fixed order. At each turn one bank rises and is the brightest,
+These hold for every line that you could type, at any point in any game.
+
+- **Reasoning.** It draws just the conclusions and fears that the rules in NOTES.md call for, from
+  its lit banks and your line. Each lists all its premises, and each premise was either just said or
+  already in the lit bank that's named. The conclusion is stored in the brightest bank.
+- **Replies.** A reply quotes only lit memories, what you just said and what it has just concluded.
+  It states each new conclusion and its premises, and a question gets every lit fact on its topic.
+- **Memory.** No line erases, alters or moves a memory, and only the brightest bank gains any.
+- **Notes.** Only a statement in your notes can be repeated. Each note was quoted in a reply, is
+  really held by every bank that it names, and keeps its number. Every conclusion is in the notes,
+  and so are its premises.
+- **The tumble** has eight lights in a fixed order. At each turn one bank rises and is the brightest,
   and its opposite sets. Your name, the procedure and its grief are awake together in just one.
+- **Turns.** Talking, hailing and `wait` take one turn. `wait for` stops at the first light that
+  fits, which may be this one. Other commands take none, and a line that isn't understood changes
+  nothing.
+- **Docking.** A request to dock succeeds exactly when the docking rule and its three conditions are
+  lit, and every lit fear has its answer lit too. No line docks you at any other time.
+- **You can always win.** There's always a hint, and its move adds a note, stores a conclusion or
+  docks. Making the hints' moves, one after another, always ends in docking.
+- **No line crashes or hangs the game,** short of running out of memory or taking 2^63 turns.
+
+## Where the proofs stop
+- They begin with the command that a line is read as. Which command your words mean is only tested.
+  That includes the hints: a test types every possible hint back, just as it's printed.
+- They end with what a reply quotes. Its wording and its layout on the screen are only tested.
+- They take the story in src/facts.stet as given: each fact's topic, first bank and premises. Tests
+  check which first memories the arguments rest on.
 
 ## What's only tested
-- That the printed text matches that reasoning, and how your lines are understood.
-- That manner and the account of the crew differ in every light, and that a few telling details,
-  such as your name, aren't spoken while they're in the dark.
-- When a question draws a conclusion, and when a fear arises.
-- That the game can still be won whatever you've said. Tests follow the hints to the end after long
-  random visits.
+- That the printed replies, notes and status line match the reasoning and the tumble.
+- That manner and the account of the crew differ in every light, and that an account lists the
+  conclusion that it's made from.
+- That its own words, in a manner, an aside, an account or a question, have no detail from a dark
+  bank. The test listens for the phrases in a list in src/voice.tests, so add any new detail there.
+- Which premises it says that an argument lacks, and that the hints are quick: a new game takes at
+  most 25 of them.
+- The opening, the endings, and reading and writing the terminal.
