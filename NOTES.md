@@ -27,11 +27,11 @@
   it is lit, or while its answer is in mind or is being drawn in the same reply. It stops a docking
   only while it's lit and its answer isn't.
 - The accounts of the crew are the station's guesses, and aren't stored. The lit memories that each
-  is made from are listed under it. It goes by the first of these that's lit: the lifeboat made port,
-  it saved them, they left in the lifeboat, it killed them, they're missing.
-- The station knows what an unfinished argument lacks, and asks for it without giving the answer. Its
-  question may name the cabins, the lifeboat, the berth or signing out, but no other detail from a
-  dark bank. The advice in brackets after that question, the notes and the hints are the pilot's or
-  the narrator's, and may speak of dark banks.
+  is made from are listed under it. It goes by the first of these that's lit: the lifeboat made
+  port, it saved them, they left in the lifeboat, it killed them, they're missing.
+- The station knows what an unfinished argument lacks, and asks for it without giving the answer.
+  Its question may name the cabins, the lifeboat, the berth or signing out, but no other detail from
+  a dark bank. The advice in brackets after that question, the notes and the hints are the pilot's
+  or the narrator's, and may speak of dark banks.
 - A line that isn't understood costs no turn, and the end of the input is the same as `quit`.
 - The light at docking chooses the welcome, and two optional conclusions choose the last scene.

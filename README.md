@@ -46,8 +46,9 @@ These hold for every line that you could type, at any point in any game.
 - **Notes.** Only a statement in your notes can be repeated. Each note was quoted in a reply, is
   really held by every bank that it names, and keeps its number. Every conclusion is in the notes,
   and so are its premises.
-- **The tumble** has eight lights in a fixed order. At each turn one bank rises and is the brightest,
-  and its opposite sets. Your name, the procedure and its grief are awake together in just one.
+- **The tumble** has eight lights in a fixed order. At each turn one bank rises and is the
+  brightest, and its opposite sets. Your name, the procedure and its grief are awake together in
+  just one.
 - **Turns.** Talking, hailing and `wait` take one turn. `wait for` stops at the first light that
   fits, which may be this one. Other commands take none, and a line that isn't understood changes
   nothing.

@@ -94,6 +94,12 @@ pub fn Game.play(edit self, line: Str) -> Text {
   // No line erases, alters or moves a memory, and only the bank that was the brightest gains any.
   claim @station.has_grown_from(old @station)
 
+  // No line changes a note's number, or makes a note of anything that the reply doesn't quote.
+  claim @notebook.keeps_numbers_of(old @notebook)
+  claim before Notebook.record(_, memory) {
+    last voice.reply returned lines and any spoken in lines { spoken.memory() == memory }
+  }
+
   // A line that's understood takes its command's turns, and teaches just what the rules call for.
   // It docks if it asks to while the station is convinced. Any other line changes nothing at all.
   claim if command.parse(line, old @notebook) returns action {
@@ -133,6 +139,7 @@ fn Game.perform(edit self, action: Command) -> Text {
     @notebook == old @notebook
   }
 
+  claim @notebook.keeps_numbers_of(old @notebook)
   claim never panics except [count_turn]
   claim terminates
 
@@ -174,11 +181,23 @@ fn Game.talk(edit self, prompt: Prompt) -> Text {
   claim @station.has_grown_from(old @station)
   claim learns(:talk(prompt), old @station, @station)
   claim takes_notes(prompt, old self, @notebook)
+  claim @notebook.keeps_numbers_of(old @notebook)
 
   // Nothing goes into the notes unless the station's reply has just quoted it.
   claim before Notebook.record(_, memory) {
     last voice.reply returned lines and any spoken in lines { spoken.memory() == memory }
   }
+
+  // The reply comes from the banks that were lit when the line was typed, and is the one that's
+  // shown.
+  claim before voice.reply(mind, heard, drawn) {
+    mind == (old @station).mind()
+      and heard == prompt
+      and last Station.hear returned found
+      and drawn == found
+  }
+
+  claim before screen.reply(_, shown) { last voice.reply returned lines and shown == lines }
 
   awake = @station.mind()
   conclusions = @station.hear(prompt)
@@ -230,6 +249,7 @@ fn Game.talk(edit self, prompt: Prompt) -> Text {
 }
 
 fn note_down(edit notebook: Notebook, lines: [Line]) {
+  claim notebook.keeps_numbers_of(old notebook)
   claim every memory: Memory {
     notebook.lists(memory)
       == ((old notebook).lists(memory) or any line in lines { line.memory() == memory })
@@ -240,6 +260,7 @@ fn note_down(edit notebook: Notebook, lines: [Line]) {
   }
 
   for at, line in lines {
+    invariant notebook.keeps_numbers_of(old notebook)
     invariant every fact: Fact {
       notebook.has(fact) == ((old notebook).has(fact) or quotes(lines[..at], fact))
     }

@@ -10,10 +10,12 @@ pub data Note { fact: Fact, banks: List<Bank> }
 // A note's number is its place in the list, from 1, and never changes.
 pub type Notebook { pub readonly notes: List<Note> }
   claim every note in @notes { note.banks.size > 0 }
-  claim every method {
-    (old @notes).size <= @notes.size
-      and every at, note in old @notes { @notes[at].fact == note.fact }
-  }
+  claim every method { @keeps_numbers_of(old self) }
+
+pub spec fn Notebook.keeps_numbers_of(self, earlier: Notebook) -> Bool {
+  earlier.notes.size <= @notes.size
+    and every at, note in earlier.notes { @notes[at].fact == note.fact }
+}
 
 pub spec fn Notebook.has(self, fact: Fact) -> Bool {
   any note in @notes { note.fact == fact }
