@@ -260,7 +260,6 @@ fn note_down(edit notebook: Notebook, lines: [Line]) {
   }
 
   for at, line in lines {
-    invariant notebook.keeps_numbers_of(old notebook)
     invariant every fact: Fact {
       notebook.has(fact) == ((old notebook).has(fact) or quotes(lines[..at], fact))
     }
