@@ -122,6 +122,19 @@ test "it can be won in any light that wakes PROCEDURE, each with its own welcome
   )
 }
 
+test "a line that only mentions docking doesn't end the game" {
+  var game = convinced()
+  _ = game.play(each("I don't want to dock yet", "help dock", "Can you explain how to dock?"))
+  expect game == convinced()
+}
+
+test "a request to dock may begin with a greeting or an introduction" {
+  var game = convinced()
+  for line in ["ask docking", "wait for 7"] { _ = game.play(line) }
+  _ = game.play(each("Hello, may I dock?", "I am crew, may I dock?", "ask to dock, please"))
+  expect game.stage == :docked
+}
+
 test "it can't be won while PROCEDURE is dark" {
   var game = convinced()
   _ = game.play("wait for {each(2..=5)}")
