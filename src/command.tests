@@ -57,3 +57,55 @@ test "any statement can be typed back just as it was printed" {
   for noted in Fact.all { notebook.record(Memory { fact: noted, bank: :log }) }
   expect parse(each("", "say ") + fact.statement, notebook) == :talk(:repeat(fact))
 }
+
+const ways_to_ask = [
+  "dock",
+  "may I dock",
+  "Can I dock",
+  "let me dock",
+  "ask to dock",
+  "I want to dock",
+  "I'd like to dock",
+  "permission to dock",
+  "requesting permission to dock",
+]
+
+test "a request to dock is one however it's introduced, and whatever is in the notes" {
+  var notebook = Notebook()
+  if each(false, true) { notebook.record(Memory { fact: :rule, bank: :procedure }) }
+
+  for request in ways_to_ask {
+    for opening in [
+      "",
+      "Hello, ",
+      "Please ",
+      "I am crew. ",
+      "I'm your crew, ",
+      "Hi Kittiwake, this is Tamsin. ",
+    ] {
+      for closing in ["", "?", " now!", ", please?"] {
+        expect parse(opening + request + closing, notebook) == :talk(:dock)
+      }
+    }
+  }
+}
+
+// Docking can't be taken back, so a word that may change the meaning mustn't be passed over.
+test "a request with a denial, a delay, a command or a question put into it doesn't dock" {
+  request = words.split(each(ways_to_ask))
+  extras = ["not", "don't", "never", "can't", "no", "later", "before", "if", "help", "hint", "how"]
+    + Topic.all.map(topic => "ask about {topic.name}")
+  for extra in extras {
+    for at in 0..=request.size { expect not docks(request, at, extra) }
+  }
+}
+
+test "a request with a word that the game doesn't know doesn't dock" (letters: u64, place: u8) {
+  request = words.split(each(ways_to_ask))
+  expect not docks(request, Int(place) % (request.size + 1), "z{letters.to_radix(36)}")
+}
+
+fn docks(request: [Text], at: Int, extra: Str) -> Bool {
+  line = "{request[..at].join(" ")} {extra} {request[at..].join(" ")}"
+  (read(line) catch _ { return false }) == :talk(:dock)
+}
