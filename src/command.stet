@@ -24,6 +24,7 @@ pub type Confusion =
   | unknown_line
   | unknown_topic
   | unknown_wait
+  | unclear_request
   | not_in_notes
   | several_numbers
   | several_matches(List<Fact>)
@@ -47,6 +48,8 @@ pub fn parse(line: Str, notebook: Notebook) -> Command {
   claim if succeeds and result is :talk(:repeat(fact)) | :why(fact) { notebook.has(fact) }
 
   typed = words.split(line)
+  if is_request_to_dock(typed) { return :talk(:dock) }
+
   match typed {
     [] => if line.contains("?") { :help } else { :blank }
     ["quit" | "exit" | "q"] => :quit
@@ -55,7 +58,6 @@ pub fn parse(line: Str, notebook: Notebook) -> Command {
     ["notes" | "notebook" | "n"] => :notes
     ["sky" | "chart"] => :sky
     ["hello" | "hi" | "hail", ..] | ["say", "hello"] => :hello
-    ["ask", "to", "dock"] => :talk(:dock)
     ["wait" | "w", ..] => :wait(parse_until(typed[1..]))
     ["why", number] if is_number(number) => :why(find_note(typed[1..], notebook))
     ["tell", "me", ..] | ["ask", "me", _, ..] => :talk(:ask(find_topic(typed[2..])))
@@ -65,10 +67,11 @@ pub fn parse(line: Str, notebook: Notebook) -> Command {
   }
 }
 
-// Reads a line that doesn't begin with a command: a request, a question or a statement.
+// Reads a line that doesn't begin with a command, as a question or a statement.
 fn parse_speech(typed: [Text], has_question_mark: Bool, notebook: Notebook) -> Prompt {
   is_question = typed.first() is some(first) and question_words.has(first)
-  if not is_question and is_request_to_dock(typed, notebook) { return :dock }
+  is_rule = words.spaced(typed).contains(" crew may dock ")
+  if typed.has("dock") and not is_question and not is_rule { fail Confusion.unclear_request }
   if is_question or has_question_mark { return :ask(find_topic(typed)) }
   if typed is [only] and topic_of(typed) is some(topic) and not is_number(only) {
     return :ask(topic)
@@ -83,9 +86,33 @@ fn parse_speech(typed: [Text], has_question_mark: Bool, notebook: Notebook) -> P
   })
 }
 
-// "Crew may dock" is a statement, while "may I dock" is a request.
-fn is_request_to_dock(typed: [Text], notebook: Notebook) -> Bool {
-  typed.has("dock") and not (typed.has("crew") and notebook.matching(typed).size > 0)
+// These two lists are spelled as words.split leaves them, so "I'd" is "i d".
+const requests = [
+  "dock",
+  "may i dock",
+  "can i dock",
+  "could i dock",
+  "let me dock",
+  "let s dock",
+  "ask to dock",
+  "i want to dock",
+  "i d like to dock",
+  "i would like to dock",
+  "permission to dock",
+  "request permission to dock",
+  "requesting permission to dock",
+]
+
+const courtesies = [
+  "hello", "hi", "hail", "kittiwake", "please", "now", "i am crew", "i m crew", "i am your crew",
+  "i m your crew", "i am tamsin", "i m tamsin", "this is tamsin",
+]
+
+// Docking ends the game, so a request has to be all that the line says, apart from courtesies.
+fn is_request_to_dock(typed: [Text]) -> Bool {
+  var rest = words.spaced(typed)
+  for courtesy in courtesies { rest = rest.replace(" {courtesy} ", " ") }
+  requests.has(rest.trim())
 }
 
 fn topic_of(typed: [Text]) -> Topic? {

@@ -142,7 +142,7 @@ table Detail | banks: List<Bank>     | phrases: Str {
 fn Detail.is_fitting(self) -> Bool { self is :cabins | :lifeboat | :berth | :book }
 
 fn Detail.is_in(self, text: Str) -> Bool {
-  spaced = " {words.split(text).join(" ")} "
+  spaced = words.spaced(words.split(text))
   @phrases.split(',').any(phrase => spaced.contains(" {phrase.trim()} "))
 }
 

@@ -15,6 +15,9 @@ pub fn split(text: Str) -> List<Text> {
   words
 }
 
+// Puts a space on each side of every word, so that a search for " a phrase " finds whole words.
+pub fn spaced(words: [Text]) -> Text { " {words.join(" ")} " }
+
 // Pronouns are here since a player may repeat "I opened lock four" as "you opened lock four".
 const fillers = split("a an the that about is are it i me my you your")
 
