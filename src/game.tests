@@ -85,6 +85,20 @@ test "it doesn't speak of the child while NAMES and HOME are dark" {
   expect text.contains("\"Every buckle fastened. Every last one.\"") and not text.contains("little")
 }
 
+test "telling it that you called doesn't make it think that nobody did" {
+  var game = after(["wait for 3", "ask crew", "ask station"])
+  for line in ["wait for 6", "say six people", "wait for 6", "say missing"] { _ = game.play(line) }
+  before = copy game
+  expect not game.play("I called you").contains("chose never to call")
+  expect game == before
+}
+
+test "a condition of the docking rule isn't taken for the rule" {
+  var game = after(["ask docking"])
+  _ = game.play(each("the berth is free", "I am crew"))
+  expect game.turns == 1
+}
+
 // A game in which PROCEDURE holds all that docking needs, and it's light 7.
 fn convinced() -> Game {
   var game = after(["ask me", "ask storm", "ask crew", "ask me"])
