@@ -109,3 +109,58 @@ fn docks(request: [Text], at: Int, extra: Str) -> Bool {
   line = "{request[..at].join(" ")} {extra} {request[at..].join(" ")}"
   (read(line) catch _ { return false }) == :talk(:dock)
 }
+
+// What each statement denies or leaves open, and the word that does so.
+table Caveat | fact: Fact | word: Str | over: Str {
+  cradle     | :cradle    | "gone"    | "from its cradle in lock four"
+  unsigned   | :unsigned  | "nobody"  | "has signed out"
+  rule       | :rule      | "if"      | "berth free am safe to be near"
+  held       | :held      | "until"   | "makes port"
+  launch     | :strapped  | "won't"   | "launch"
+  straps     | :strapped  | "until"   | "everyone strapped in"
+  no_call    | :no_call   | "nobody"  | "has ever called"
+  deaf       | :deaf      | "didn't"  | "stop"
+  late       | :late      | "never"   | "left home"
+  abandoned  | :abandoned | "never"   | "to call"
+}
+
+// Whether the phrase is heard as this fact, when there's no other note that it could mean.
+fn repeats(phrase: Str, fact: Fact) -> Bool {
+  var notebook = Notebook()
+  notebook.record(Memory { fact, bank: :log })
+  (parse("say {phrase}", notebook) catch _ { return false }) == :talk(:repeat(fact))
+}
+
+test "no choice of a note's words asserts what the note denies or leaves open" (picks: u16) {
+  caveat = each(Caveat.all)
+  left_out = words.split(caveat.word)
+  var phrase = List<Text>()
+  for at, word in words.split(caveat.fact.statement) {
+    if (picks >> at) & 1 == 1 and not left_out.has(word) { phrase.push(word) }
+  }
+
+  for asserted in words.split(caveat.over) {
+    expect not repeats("you {phrase.join(" ")} {asserted}", caveat.fact)
+  }
+}
+
+test "a note's denial can't be moved onto what the note affirms" {
+  (phrase, fact) = each(
+    ("they never left you", Fact.abandoned),
+    ("Tamsin is never late", Fact.late),
+    ("the voices stop, you didn't", Fact.deaf),
+    ("the berth is free if crew may dock", Fact.rule),
+  )
+
+  expect not repeats(phrase, fact)
+}
+
+test "a note can still be named by any one keyword, or repeated as far as any word" {
+  fact = each(Fact.all)
+  statement = words.split(fact.statement)
+  for at, word in statement {
+    if not words.keywords([word]).is_empty() {
+      expect repeats(word, fact) and repeats(statement[..at + 1].join(" "), fact)
+    }
+  }
+}
