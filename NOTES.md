@@ -33,6 +33,9 @@
   Its question may name the cabins, the lifeboat, the berth or signing out, but no other detail from
   a dark bank. The advice in brackets after that question, the notes and the hints are the pilot's
   or the narrator's, and may speak of dark banks.
+- A note can be repeated by some of its words. If they drop or move its denial or its condition, as
+  "I called" does with "Nobody has ever called", the game shows the note instead, and takes no turn.
+  One word alone just names the note.
 - A line asks to dock only if it's a plain request, such as "may I dock?", with at most a greeting,
   an introduction or a "please". If it's unclear, the game says what to type, and takes no turn.
 - A line that isn't understood costs no turn, and the end of the input is the same as `quit`.

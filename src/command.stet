@@ -28,6 +28,7 @@ pub type Confusion =
   | not_in_notes
   | several_numbers
   | several_matches(List<Fact>)
+  | misquoted(Fact)
 
 // The first row with a word of the question wins, so "what happened to the crew?" is about the
 // crew.
@@ -136,6 +137,7 @@ fn find_note(phrase: [Text], notebook: Notebook) -> Fact {
   found = notebook.matching(phrase)
   match found {
     [] => fail Confusion.not_in_notes
+    [fact] if words.misquotes(phrase, fact.statement) => fail Confusion.misquoted(fact)
     [fact] => fact
     else => fail Confusion.several_matches(found)
   }

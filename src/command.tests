@@ -29,7 +29,7 @@ test "a note is repeated by its number or its words" {
     each("say 1", "1", "say note 1", " SAY  [1] ", "you said the cabins are empty", "empty cabins")
   ) == :talk(:repeat(:cabins))
   expect read("say 04:12") == :talk(:repeat(:door))
-  expect read("crew may dock") == :talk(:repeat(:rule))
+  expect read(each("say the berth", "crew may dock")) == :talk(:repeat(:rule))
   expect read("say lock four") fails :several_matches([:muster, :door])
   expect read(each("say 1 and 2", "1 2")) fails :several_numbers
 }

@@ -89,7 +89,11 @@ test "telling it that you called doesn't make it think that nobody did" {
   var game = after(["wait for 3", "ask crew", "ask station"])
   for line in ["wait for 6", "say six people", "wait for 6", "say missing"] { _ = game.play(line) }
   before = copy game
-  expect not game.play("I called you").contains("chose never to call")
+  expect game.reply_to("I called you") == """
+    That isn't quite what it said. If you mean this, use its number.
+          [4] Nobody has ever called. (noted)
+
+    """
   expect game == before
 }
 
@@ -194,7 +198,7 @@ test "the hints win a new game" {
 test "the hints win after all three fears have been stirred up" {
   var game = convinced()
   for line in ["wait for 4", "ask station", "wait for 1"] { _ = game.play(line) }
-  for said in ["seven years", "nearly forty", "04:10", "04:12", "ever called", "whole crew"] {
+  for said in ["seven years", "nearly forty", "04:10", "04:12", "nobody called", "whole crew"] {
     for _ in Light.all { _ = game.play("say {said}") }
   }
 

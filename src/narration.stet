@@ -47,6 +47,8 @@ pub fn explain(confusion: Confusion, notebook: Notebook) -> Text {
     every fact in facts { notebook.has(fact) }
   }
 
+  proved require if confusion is :misquoted(fact) { notebook.has(fact) }
+
   match confusion {
     :unknown_line => screen.paragraph(
       "The station trusts only its own words. Ask it something, or repeat a note. \"help\" says how."
@@ -59,5 +61,7 @@ pub fn explain(confusion: Confusion, notebook: Notebook) -> Text {
     :several_numbers => "It can hold only one statement of yours at a time.\n"
     :several_matches(facts) => "Which one? Use its number.\n"
       + facts.map(fact => screen.quote(notebook, fact, "noted")).join("")
+    :misquoted(fact) => "That isn't quite what it said. If you mean this, use its number.\n"
+      + screen.quote(notebook, fact, "noted")
   }
 }

@@ -26,5 +26,36 @@ pub fn keywords(words: [Text]) -> List<Text> {
   words.filter(word => not fillers.has(word)).map(word => copy word.trim_suffix("s"))
 }
 
+// Each of these denies the rest of its sentence, or makes it a condition. The "t" is from "n't".
+const qualifiers = split("nobody never t gone if until")
+
+// Whether a phrase that's made of the statement's words says something else, by dropping or moving
+// a qualifier, as "I called" does with "Nobody has ever called". A lone word only names a
+// statement.
+pub fn misquotes(phrase: [Text], statement: Str) -> Bool {
+  if phrase is [_] | ["the", _] { return false }
+
+  said = keywords(phrase)
+  for sentence in statement.split('.') {
+    original = keywords(split(sentence))
+    for at, word in original {
+      if qualifiers.has(word) and not keeps_qualifier(said, word, original[at + 1..]) {
+        return true
+      }
+    }
+  }
+
+  false
+}
+
+// Whether none of the qualified words is said ahead of the qualifier, and no other word comes next.
+fn keeps_qualifier(said: [Text], qualifier: Text, qualified: [Text]) -> Bool {
+  at = said.find(qualifier) else said.size
+  if said[..at].any(word => qualified.has(word)) { return false }
+
+  next = said.get(at + 1) else return true
+  qualified.has(next)
+}
+
 expect split("At 04:12, I opened: lock-four!") == ["at", "04:12", "i", "opened", "lock", "four"]
 expect keywords(split("your empty cabins")) == ["empty", "cabin"]
