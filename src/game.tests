@@ -85,6 +85,16 @@ test "it doesn't speak of the child while NAMES and HOME are dark" {
   expect text.contains("\"Every buckle fastened. Every last one.\"") and not text.contains("little")
 }
 
+test "its questions don't tell of its damage, its turn or its guilt while those are dark" {
+  var game = after(["wait for 4", "ask storm", "wait for 7"])
+  expect not game.reply_to("say 04:12").contains("Why did I turn?")
+  expect not game.reply_to("say 04:13").contains("Where am I damaged?")
+
+  game = convinced()
+  _ = game.play("wait for 2")
+  expect not game.reply_to("say put myself").contains("I'm so sorry for")
+}
+
 test "telling it that you called doesn't make it think that nobody did" {
   var game = after(["wait for 3", "ask crew", "ask station"])
   for line in ["wait for 6", "say six people", "wait for 6", "say missing"] { _ = game.play(line) }
