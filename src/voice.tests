@@ -227,3 +227,15 @@ test "no detail leaks with any other conclusions in mind" (
 ) {
   expect leaks(mind_in(light, conclusions.filter(fact => fact.is_conclusion())), prompt) == []
 }
+
+// A question that asks why, where or what takes something for granted, in words that no list of
+// phrases would catch. So it may ask that way only about what any station would have or know.
+test "a question can be answered no, unless it would make sense to any station" {
+  open_to_any = [Fact.roster, :child, :face, :rule, :held, :years, :burn, :silence, :dish, :grown]
+  yes_or_no = words.split("am are is was did has have may would")
+  presuming = Fact.all.filter(fact => {
+    not open_to_any.has(fact) and not yes_or_no.has(words.split(remarks.question(fact))[0])
+  })
+
+  expect presuming == []
+}
