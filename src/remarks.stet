@@ -43,23 +43,23 @@ pub table aside(fact: Fact) -> Text {
 }
 
 // Said when an argument lacks this fact. The fact is out of mind, so its question mustn't give it
-// away, or use a detail from any bank.
+// away, take it for granted, or use a detail from any bank.
 pub table question(fact: Fact) -> Str {
   :roster     => "How many should my crew be?"
   :child      => "Whose name do you fly under?"
   :cabins     => "Is anyone in the cabins?"
   :face       => "What do you look like?"
   :cradle     => "Is the lifeboat still there?"
-  :holes      => "Where am I damaged?"
+  :holes      => "Is my hull sound?"
   :unsigned   => "Did anyone sign out?"
   :rule       => "How is docking done?"
   :held       => "Who is the berth for?"
   :strapped   => "Would the lifeboat leave anyone behind?"
-  :muster     => "Where did the crew go?"
+  :muster     => "Did the crew go anywhere?"
   :years      => "How long has it been?"
   :burn       => "What was my last maneuver?"
   :silence    => "What was the last thing that I heard?"
-  :door       => "What is it that I'm so sorry for?"
+  :door       => "Have I anything to be sorry for?"
   :no_call    => "Has anyone called?"
   :supper     => "Are they usually on time?"
   :scar       => "Is there a mark that I'd know you by?"
@@ -68,8 +68,8 @@ pub table question(fact: Fact) -> Str {
   :grown      => "How old ought you to be by now?"
   :tamsin     => "Are you one of my crew?"
   :escaped    => "Did anyone get away?"
-  :shield     => "Why did I turn?"
-  :deaf       => "Why has it been so quiet?"
+  :shield     => "Did I ever protect anyone?"
+  :deaf       => "Would I have heard a call?"
   :survived   => "Did the lifeboat ever arrive?"
   :berth_free => "Is the berth free?"
   :saved      => "Am I safe to be near?"
