@@ -4,6 +4,16 @@
 - SPEC.md doesn't say how much "what you have just said" covers. Here it's one statement, for one
   reply. If a line could carry every premise, the light wouldn't matter.
 - SPEC.md gives no way to lose, so there is none: no fuel, no clock, and no saved game.
+- Should more than one conclusion quiet a fear? Here each has just one answer. While that's dark,
+  the station can conclude "I saved them" and "I killed them" in one reply, or call you an impostor
+  while it knows that you're Tamsin. Counting those as answers would make docking easier.
+- How much English should it follow? A question's topic goes by keywords, so "what is your name?" is
+  taken to be about the pilot. "Hello, where is everyone?" is only a hail. Pronouns are ignored, so
+  "you are missing" repeats "The crew are missing". Each takes a turn, where it could ask instead.
+- Should a line with stray characters be refused? Here only ASCII letters and digits count, so
+  "say -1" repeats note 1, "qé" quits, and the Delete key's code alone repeats note 3.
+- Should `sky` show the lights that `wait for` drifted past? Here it does, so one `wait for 8` gives
+  away the whole tumble.
 
 ## Rules that must always hold
 1. The station reasons only from its lit banks and the line that I've just said.

@@ -47,8 +47,7 @@ These hold for every line that you could type, at any point in any game.
   really held by every bank that it names, and keeps its number. Every conclusion is in the notes,
   and so are its premises.
 - **The tumble** has eight lights in a fixed order. At each turn one bank rises and is the
-  brightest, and its opposite sets. Your name, the procedure and its grief are awake together in
-  just one.
+  brightest, and its opposite sets. NAMES, PROCEDURE and GRIEF are lit together in just one.
 - **Turns.** Talking, hailing and `wait` take one turn. `wait for` stops at the first light that
   fits, which may be this one. Other commands take none, and a line that isn't understood changes
   nothing.
@@ -60,7 +59,8 @@ These hold for every line that you could type, at any point in any game.
 
 ## Where the proofs stop
 - They begin with the command that a line is read as. Which command your words mean is only tested.
-  That includes the hints: a test types every possible hint back, just as it's printed.
+  That includes whether a line asks to dock, and whether it's faithful to a note. It includes the
+  hints too: a test types every possible hint back, just as it's printed.
 - They end with what a reply quotes. Its wording and its layout on the screen are only tested.
 - They take the story in src/facts.stet as given: each fact's topic, first bank and premises. Tests
   check which first memories the arguments rest on.
@@ -71,6 +71,7 @@ These hold for every line that you could type, at any point in any game.
   conclusion that it's made from.
 - That its own words, in a manner, an aside, an account or a question, have no detail from a dark
   bank. The test listens for the phrases in a list in src/voice.tests, so add any new detail there.
+  Its questions have to be yes-or-no ones, apart from those listed there.
 - Which premises it says that an argument lacks, and that the hints are quick: a new game takes at
   most 25 of them.
 - The opening, the endings, and reading and writing the terminal.
