@@ -84,8 +84,10 @@ fn is_drawn(mind: Mind, prompt: Prompt, fact: Fact) -> Bool {
 pub spec fn should_draw(mind: Mind, prompt: Prompt, fact: Fact) -> Bool {
   opaque
   match fact {
-    :impostor => should_fear(mind, prompt, fact, :grown)
+    :impostor => should_fear(mind, prompt, fact, :grown) and not is_lit(mind, :tamsin)
     :killed => should_fear(mind, prompt, fact, :escaped)
+      and not is_lit(mind, :survived)
+      and not is_lit(mind, :saved)
     :abandoned => should_fear(mind, prompt, fact, :deaf)
     :cleared => prompt is :dock
       and has_grounds(mind, prompt, fact)

@@ -11,11 +11,26 @@ pub type Station { pub readonly light: Light, pub readonly memories: List<Memory
   claim every fact: Fact {
     if fact.origin() is some(bank) { @memories.has(Memory { fact, bank }) }
   }
+  // It never takes up a fear while a conclusion that contradicts it is lit, or along with one.
+  claim every method {
+    not @gains_despite(:impostor, :tamsin, old self)
+      and not @gains_despite(:killed, :survived, old self)
+      and not @gains_despite(:killed, :saved, old self)
+  }
 
 pub spec fn Station.has_grown_from(self, earlier: Station) -> Bool {
   earlier.memories.size <= @memories.size
     and @memories[..earlier.memories.size] == earlier.memories
     and @memories[earlier.memories.size..].all(memory => memory.bank == earlier.light.brightest)
+}
+
+// Whether it has stored the fear since then, though the other fact was lit or has been stored too.
+spec fn Station.gains_despite(self, fear: Fact, fact: Fact, earlier: Station) -> Bool {
+  @gains(fear, earlier) and (earlier.is_awake(fact) or @gains(fact, earlier))
+}
+
+spec fn Station.gains(self, fact: Fact, earlier: Station) -> Bool {
+  any at in earlier.memories.size..@memories.size { @memories[at].fact == fact }
 }
 
 pub spec fn Station.wakes(self, fact: Fact, light: Light) -> Bool {
