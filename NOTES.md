@@ -4,9 +4,9 @@
 - SPEC.md doesn't say how much "what you have just said" covers. Here it's one statement, for one
   reply. If a line could carry every premise, the light wouldn't matter.
 - SPEC.md gives no way to lose, so there is none: no fuel, no clock, and no saved game.
-- Should more than one conclusion quiet a fear? Here each has just one answer. While that's dark,
-  the station can conclude "I saved them" and "I killed them" in one reply, or call you an impostor
-  while it knows that you're Tamsin. Counting those as answers would make docking easier.
+- Does "Tamsin never left home. She is only late" contradict a fear? Here it doesn't, since you
+  didn't list it. With that lit, the station can still conclude "They left me, and chose never to
+  call", or call you an impostor if "The pilot is Tamsin" is dark.
 - How much English should it follow? A question's topic goes by keywords, so "what is your name?" is
   taken to be about the pilot. "Hello, where is everyone?" is only a hail. Pronouns are ignored, so
   "you are missing" repeats "The crew are missing". Each takes a turn, where it could ask instead.
@@ -24,6 +24,8 @@
 6. It lets me dock when I've convinced it, and never before.
 7. Nothing that I say can make the game impossible to win.
 8. I can repeat only what the station has said, and each of my notes is something that it holds.
+9. It never takes up a fear while a lit conclusion contradicts it. "The pilot is Tamsin" contradicts
+   "The pilot is an impostor". "The lifeboat made port" and "I saved them" contradict "I killed them".
 
 ## Other rules that a player would notice
 - The station thinks only about what the line brings up, and takes one step at a time. Waiting draws
@@ -35,7 +37,7 @@
 - The station can't tell that a dark bank holds a conclusion, so it may discover it again.
 - A fear is a false conclusion, and is as permanent as any other. It doesn't arise while a copy of
   it is lit, or while its answer is in mind or is being drawn in the same reply. It stops a docking
-  only while it's lit and its answer isn't.
+  only while it's lit and its one answer isn't, whatever else contradicts it.
 - The accounts of the crew are the station's guesses, and aren't stored. The lit memories that each
   is made from are listed under it. It goes by the first of these that's lit: the lifeboat made
   port, it saved them, they left in the lifeboat, it killed them, they're missing.

@@ -40,6 +40,9 @@ These hold for every line that you could type, at any point in any game.
 - **Reasoning.** It draws just the conclusions and fears that the rules in NOTES.md call for, from
   its lit banks and your line. Each lists all its premises, and each premise was either just said or
   already in the lit bank that's named. The conclusion is stored in the brightest bank.
+- **Fears.** It never concludes that you're an impostor while "The pilot is Tamsin" is lit, or that
+  it killed them while "The lifeboat made port" or "I saved them" is. Nor does it conclude one of
+  those and its fear in the same reply.
 - **Replies.** A reply quotes only lit memories, what you just said and what it has just concluded.
   It states each new conclusion and its premises, and a question gets every lit fact on its topic.
 - **Memory.** No line erases, alters or moves a memory, and only the brightest bank gains any.

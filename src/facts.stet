@@ -84,6 +84,13 @@ pub table Fact.answer(self) -> Fact? {
   else       => none
 }
 
+// For a fear, the conclusions that contradict it. They keep it from arising, but don't quiet it.
+pub table Fact.contradictions(self) -> List<Fact> {
+  :impostor => [:tamsin]
+  :killed   => [:survived, :saved]
+  else      => []
+}
+
 pub fn Fact.is_conclusion(self) -> Bool { @origin() is none }
 
 pub fn Fact.is_fear(self) -> Bool { @answer() is not none }

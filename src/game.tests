@@ -275,7 +275,10 @@ test "the hints win a new game" {
 
 test "the hints win after all three fears have been stirred up" {
   var game = convinced()
-  for line in ["wait for 4", "ask station", "wait for 1"] { _ = game.play(line) }
+  for line in ["wait for 3", "say nearly forty", "ask station", "wait for 1"] {
+    _ = game.play(line)
+  }
+
   for said in ["seven years", "nearly forty", "04:10", "04:12", "nobody called", "whole crew"] {
     for _ in Light.all { _ = game.play("say {said}") }
   }

@@ -76,7 +76,9 @@ fn is_headed_off(mind: Mind, prompt: Prompt, fact: Fact) -> Bool {
 }
 
 fn is_drawn(mind: Mind, prompt: Prompt, fact: Fact) -> Bool {
-  follows(mind, prompt, fact) and not is_headed_off(mind, prompt, fact)
+  follows(mind, prompt, fact)
+    and not is_headed_off(mind, prompt, fact)
+    and not fact.contradictions().any(other => mind.knows(other))
 }
 
 // The rules for what's drawn, as NOTES.md gives them. They share no helper with the code above, so
@@ -169,6 +171,19 @@ pub fn conclude(mind: Mind, prompt: Prompt) -> List<Conclusion> {
 proof fn draws_by_the_rules(mind: Mind, prompt: Prompt) {
   claim every fact: Fact {
     is_drawn(mind, prompt, fact) == should_draw(mind, prompt, fact)
+  }
+}
+
+// The rules need no clause about one reply, since what would draw both already heads off the fear.
+pub proof fn draws_no_contradiction(mind: Mind, prompt: Prompt) {
+  claim if should_draw(mind, prompt, :impostor) {
+    not is_lit(mind, :tamsin) and not should_draw(mind, prompt, :tamsin)
+  }
+
+  claim if should_draw(mind, prompt, :killed) {
+    every fact in [Fact.survived, :saved] {
+      not is_lit(mind, fact) and not should_draw(mind, prompt, fact)
+    }
   }
 }
 

@@ -128,5 +128,11 @@ pub fn Station.hear(edit self, prompt: Prompt) -> List<Conclusion> {
 
   bank = @light.brightest
   @memories.append(conclusions.map(conclusion => Memory { fact: conclusion.fact, bank }))
+  prove every fact: Fact {
+    if @gains(fact, old self) { conclusions.any(drawn => drawn.fact == fact) }
+  }
+
+  prove every fact: Fact { reason.is_lit(awake, fact) == (old self).is_awake(fact) }
+  proof reason.draws_no_contradiction(awake, prompt)
   conclusions
 }

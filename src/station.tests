@@ -85,7 +85,7 @@ test "repeating a premise draws its conclusion again for each new bank" {
 test "a fear arises only while its answer is out of mind" {
   var station = Station()
   expect station.draws(:curious, :repeat(:child)) == [:grown]
-  expect station.draws(:fond, :repeat(:face)) == [:tamsin]
+  expect (copy station).draws(:fond, :repeat(:face)) == [:tamsin]
   expect station.draws(:solemn, :repeat(:face)) == [:impostor]
 }
 
@@ -100,6 +100,21 @@ fn convinced_station() -> Station {
   expect station.draws(:solemn, :repeat(:tamsin)) == [:survived]
   expect station.draws(:solemn, :repeat(:survived)) == [:berth_free, :saved]
   station
+}
+
+test "a conclusion that contradicts a fear keeps it from arising, but only while it's lit" {
+  var station = Station()
+  expect station.draws(:curious, :repeat(:child)) == [:grown]
+  expect station.draws(:fond, :repeat(:face)) == [:tamsin]
+  expect station.draws(:solemn, :repeat(:face)) == []
+  expect station.draws(:courteous, :repeat(:child)) == [:impostor]
+
+  for known in [Fact.survived, :saved] {
+    var awake = Mind { light: :mourning, memories: [Memory { fact: :door, bank: :grief }] }
+    expect reason.conclude(awake, :repeat(:muster)).map(drawn => drawn.fact) == [:killed]
+    awake.memories.push(Memory { fact: known, bank: :names })
+    expect reason.conclude(awake, :repeat(:muster)) == []
+  }
 }
 
 test "it clears you only in a light that wakes the whole argument" {
