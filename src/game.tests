@@ -113,6 +113,21 @@ test "a condition of the docking rule isn't taken for the rule" {
   expect game.turns == 1
 }
 
+test "a question or a note after a greeting is heard, and any other such line is as it was" {
+  var game = Game(), plain = Game()
+  for (line, meaning) in [
+    ("Hello, where is everyone?", "ask crew"),
+    ("hi there, say 1", "say 1"),
+    ("Hello, station", "hello"),
+    ("hello, I am Tamsin", "hello"),
+    ("hi quit", "hello"),
+    ("Hail Kittiwake, every cabin is cold and empty", "say 1"),
+    ("Hello, may I dock?", "dock"),
+  ] {
+    expect game.play(line) == plain.play(meaning)
+  }
+}
+
 // A game in which EYES holds that the pilot is Tamsin, as note 6, and it's light 2.
 fn recognized() -> Game { after(["wait for 3", "ask me", "wait for 1", "say 4"]) }
 
