@@ -110,6 +110,81 @@ fn docks(request: [Text], at: Int, extra: Str) -> Bool {
   (read(line) catch _ { return false }) == :talk(:dock)
 }
 
+// A line of every kind that the game reads, or fails to.
+const sample_lines = [
+  "",
+  "?",
+  "ask crew",
+  "crew",
+  "station",
+  "who am I?",
+  "lifeboat, gone?",
+  "tell me about the storm",
+  "ask dock",
+  "cheese?",
+  "say 1",
+  "2",
+  "you said the cabins are empty",
+  "Every cabin is empty.",
+  "crew may dock",
+  "say 6",
+  "say lock four",
+  "1 2",
+  "the berth is free",
+  "I am Tamsin",
+  "dock",
+  "may I dock?",
+  "try to dock",
+  "hello",
+  "say hello",
+  "hi, where is everyone?",
+  "hail there 3",
+  "hello, dock",
+  "wait",
+  "wait for 9",
+  "why 2",
+  "notes",
+  "sky",
+  "hint",
+  "help",
+  "quit",
+  "there",
+]
+
+// What a line should mean if it's a greeting, at most one form of address, and then the rest.
+fn meaning_after_greeting(line: Str, rest: Str) -> Command {
+  if is_request_to_dock(words.split(line)) { return :talk(:dock) }
+  alone = read(rest) catch _ { return :hello }
+  if alone is :talk(:ask(_) | :repeat(_)) { alone } else { :hello }
+}
+
+fn expect_greetings_before(rest: Str) {
+  for greeting in ["hello", "Hi", " HAIL!"] {
+    for address in ["", " there", ", Station", " Kittiwake"] {
+      // With no other, the rest's first word would be the form of address.
+      if address == "" and words.split(rest) is ["there" | "station" | "kittiwake", ..] { continue }
+
+      line = "{greeting}{address}, {rest}"
+      expect (line, read(line)) == (line, meaning_after_greeting(line, rest))
+    }
+  }
+}
+
+test "a greeting gives way to a question or a note, and to no other kind of line" {
+  for rest in sample_lines { expect_greetings_before(rest) }
+}
+
+test "a greeting gives way to any words that would ask or repeat alone" (picks: List<u8>) {
+  vocabulary = sample_lines.flat_map(line => words.split(line)) + ["kittiwake", "?"]
+  rest = picks.first_items(5).map(pick => vocabulary[Int(pick) % vocabulary.size])
+  expect_greetings_before(rest.join(" "))
+}
+
+test "only one form of address goes with a greeting" {
+  expect read(each("hello station", "hello, Kittiwake?", "hi there")) == :hello
+  expect read("hello there, station") == :talk(:ask(:station))
+}
+
 // What each statement denies or leaves open, and the word that does so.
 table Caveat | fact: Fact | word: Str | over: Str {
   cradle     | :cradle    | "gone"    | "from its cradle in lock four"
