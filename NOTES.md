@@ -8,8 +8,10 @@
   didn't list it. With that lit, the station can still conclude "They left me, and chose never to
   call", or call you an impostor if "The pilot is Tamsin" is dark.
 - How much English should it follow? A question's topic goes by keywords, so "what is your name?" is
-  taken to be about the pilot. "Hello, where is everyone?" is only a hail. Pronouns are ignored, so
-  "you are missing" repeats "The crew are missing". Each takes a turn, where it could ask instead.
+  taken to be about the pilot. Pronouns are ignored, so "you are missing" repeats "The crew are
+  missing". Each takes a turn, where it could ask instead.
+- Should "Hello there, may I dock?" ask to dock? "Hello, may I dock?" does, but with "there" or
+  "station" it's only a hail, since you asked for requests to stay as they were.
 - Should a line with stray characters be refused? Here only ASCII letters and digits count, so
   "say -1" repeats note 1, "qé" quits, and the Delete key's code alone repeats note 3.
 - Should `sky` show the lights that `wait for` drifted past? Here it does, so one `wait for 8` gives
@@ -48,6 +50,9 @@
 - A note can be repeated by some of its words. If they drop or move its denial or its condition, as
   "I called" does with "Nobody has ever called", the game shows the note instead, and takes no turn.
   One word alone just names the note.
+- An opening "hello", "hi" or "hail" is taken off, with one "there", "station" or "Kittiwake" straight
+  after it. If the rest, typed alone, would ask about a topic or repeat a note, the line does that.
+  Any other line that opens so is a request to dock or a hail, even if the rest isn't understood.
 - A line asks to dock only if it's a plain request, such as "may I dock?", with at most a greeting,
   an introduction or a "please". If it's unclear, the game says what to type, and takes no turn.
 - A line that isn't understood costs no turn, and the end of the input is the same as `quit`.

@@ -27,7 +27,7 @@ story, it can conclude some terrible things.
 | `ask crew`, or `where is everyone?` | ask about me, crew, docking, lifeboat, storm or station |
 | `say 1`, or `say the cabins are empty` | repeat something that it has said |
 | `dock` | ask for the berth, or hear what's in the way |
-| `hello` | hail it |
+| `hello` | hail it, unless a question, a note or a request to dock follows |
 | `wait`, `wait for 7`, `wait for grief` | let it turn once, to light 7, or until GRIEF is the brightest |
 | `notes`, `why 1`, `sky` | review what it has said, a note's premises, or the tumble |
 | `hint`, `help`, `quit` | get a next move, read the instructions, or leave |

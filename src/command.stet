@@ -49,6 +49,28 @@ pub fn parse(line: Str, notebook: Notebook) -> Command {
   claim if succeeds and result is :talk(:repeat(fact)) | :why(fact) { notebook.has(fact) }
 
   typed = words.split(line)
+  whole = parse_words(typed, line, notebook)
+  if whole != :hello { return whole }
+
+  // A greeting gives way to a question or a note that follows it, and to nothing else.
+  rest = parse_words(after_greetings(typed), line, notebook) catch _ { return :hello }
+  if rest is :talk(:ask(_) | :repeat(_)) { rest } else { :hello }
+}
+
+// Takes off each opening greeting, with at most one form of address.
+fn after_greetings(typed: [Text]) -> [Text] {
+  var rest = typed
+  while rest is ["hello" | "hi" | "hail", ..] {
+    rest = if rest is [_, "there" | "station" | "kittiwake", ..] { rest[2..] } else { rest[1..] }
+  }
+
+  rest
+}
+
+// Reads the line's words, or the last of them. The line itself is only for its question marks.
+fn parse_words(typed: [Text], line: Str, notebook: Notebook) -> Command {
+  claim if succeeds and result is :talk(:repeat(fact)) | :why(fact) { notebook.has(fact) }
+
   if is_request_to_dock(typed) { return :talk(:dock) }
 
   match typed {
