@@ -128,6 +128,21 @@ test "a question or a note after a greeting is heard, and any other such line is
   }
 }
 
+const garbled = "The radio garbles that line. Type it again in plain words.\n"
+
+test "a stray key doesn't repeat a note, quit or hail" {
+  var game = after(["ask crew"])
+  expect game.play(each("\u{1b}[3~", "say -1", "qé", "hello é"))
+    == "{garbled}\n-- Light 2 of 8, curious: *LOG* EYES HOME --\n"
+  expect game == after(["ask crew"])
+}
+
+test "curly quotes and an ellipsis aren't stray keys" {
+  var game = after(["ask crew"]), plain = copy game
+  expect game.play("“Every cabin is cold and empty…”") == plain.play("say 1")
+  expect game.play("I’d like to dock") == plain.play("dock")
+}
+
 // A game in which EYES holds that the pilot is Tamsin, as note 6, and it's light 2.
 fn recognized() -> Game { after(["wait for 3", "ask me", "wait for 1", "say 4"]) }
 
