@@ -143,6 +143,51 @@ test "curly quotes and an ellipsis aren't stray keys" {
   expect game.play("I’d like to dock") == plain.play("dock")
 }
 
+// Each of these does something in a game that has notes, whatever spaces are put around its words.
+const working_lines = ["", "q", "say 1", "ask me", "hello", "wait for 3", "may I dock", "hi 2"]
+
+// Tries the keys at each place in each of those lines.
+fn expect_garbles(keys: Str) {
+  start = after(["ask crew"])
+  var game = copy start
+  for line in working_lines {
+    for at in 0..=line.size {
+      typed = line[..at] + keys + line[at..]
+      expect (typed, game.reply_to(typed)) == (typed, garbled)
+      expect game == start
+    }
+  }
+}
+
+const marks = "\t\r‘’“”–—…"
+
+fn is_on_the_keys(key: Char) -> Bool { key is ' '..='~' or marks.char_list().has(key) }
+
+test "a line with any stray character anywhere in it is garbled, and changes nothing" (key: Char) {
+  if not is_on_the_keys(key) { expect_garbles("{key}") }
+}
+
+test "a line with a minus before any digit is garbled, and changes nothing" {
+  expect_garbles("-{each(0..=9)}")
+}
+
+// This goes past the last of the marks, so it has all their neighbors.
+test "just the stray characters garble a line" {
+  var game = Game()
+  for code in 0..0x2100 {
+    key = Char.of(u32(code)) else panic("there's no surrogate this low")
+    expect (code, game.reply_to("why {key}") == garbled) == (code, not is_on_the_keys(key))
+  }
+}
+
+test "a tab, a return, a curly quote, a dash, an ellipsis or any other hyphen is read as a space" {
+  line = each(working_lines)
+  for mark in marks.char_list().map(key => "{key}") + ["- ", " - "] {
+    var game = after(["ask crew"]), plain = copy game
+    expect game.play("{mark}{line.replace(" ", mark)}{mark}") == plain.play(line)
+  }
+}
+
 // A game in which EYES holds that the pilot is Tamsin, as note 6, and it's light 2.
 fn recognized() -> Game { after(["wait for 3", "ask me", "wait for 1", "say 4"]) }
 

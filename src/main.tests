@@ -26,3 +26,10 @@ test "nothing is read after quit, and there are no arguments" with scenarios {
     expect run_command("--fast").exit_code == 2
   })
 }
+
+test "bytes that aren't text garble their line" with scenarios {
+  scenarios.run(main, autostart: false, () => {
+    result = run_command("", input: concat(["q", [u8(0xff)], "\n"]))
+    expect result.stdout.contains("\nThe radio garbles that line.")
+  })
+}
