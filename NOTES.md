@@ -12,8 +12,6 @@
   missing". Each takes a turn, where it could ask instead.
 - Should "Hello there, may I dock?" ask to dock? "Hello, may I dock?" does, but with "there" or
   "station" it's only a hail, since you asked for requests to stay as they were.
-- Should a line with stray characters be refused? Here only ASCII letters and digits count, so
-  "say -1" repeats note 1, "qé" quits, and the Delete key's code alone repeats note 3.
 - Should `sky` show the lights that `wait for` drifted past? Here it does, so one `wait for 8` gives
   away the whole tumble.
 
@@ -28,6 +26,7 @@
 8. I can repeat only what the station has said, and each of my notes is something that it holds.
 9. It never takes up a fear while a lit conclusion contradicts it. "The pilot is Tamsin" contradicts
    "The pilot is an impostor". "The lifeboat made port" and "I saved them" contradict "I killed them".
+10. A garbled line changes nothing.
 
 ## Other rules that a player would notice
 - The station thinks only about what the line brings up, and takes one step at a time. Waiting draws
@@ -55,5 +54,8 @@
   Any other line that opens so is a request to dock or a hail, even if the rest isn't understood.
 - A line asks to dock only if it's a plain request, such as "may I dock?", with at most a greeting,
   an introduction or a "please". If it's unclear, the game says what to type, and takes no turn.
+- A line is garbled if it has a control character other than a tab or a carriage return, anything
+  outside ASCII other than ‘ ’ “ ” – — and …, or a "-" straight before a digit. The game says so,
+  and shows the status. A byte-order mark at the very start of the input isn't part of a line.
 - A line that isn't understood costs no turn, and the end of the input is the same as `quit`.
 - The light at docking chooses the welcome, and two optional conclusions choose the last scene.

@@ -32,7 +32,8 @@ story, it can conclude some terrible things.
 | `notes`, `why 1`, `sky` | review what it has said, a note's premises, or the tumble |
 | `hint`, `help`, `quit` | get a next move, read the instructions, or leave |
 
-The last two rows cost no turn.
+The last two rows cost no turn. Nor does a line that the radio garbles, such as `say -1` or one with
+a stray key's code in it.
 
 ## What's proved
 These hold for every line that you could type, at any point in any game.
@@ -52,8 +53,8 @@ These hold for every line that you could type, at any point in any game.
 - **The tumble** has eight lights in a fixed order. At each turn one bank rises and is the
   brightest, and its opposite sets. NAMES, PROCEDURE and GRIEF are lit together in just one.
 - **Turns.** Talking, hailing and `wait` take one turn. `wait for` stops at the first light that
-  fits, which may be this one. Other commands take none, and a line that isn't understood changes
-  nothing.
+  fits, which may be this one. Other commands take none, and a line that's garbled or isn't
+  understood changes nothing.
 - **Docking.** A request to dock succeeds exactly when the docking rule and its three conditions are
   lit, and every lit fear has its answer lit too. No line docks you at any other time.
 - **You can always win.** There's always a hint, and its move adds a note, stores a conclusion or
@@ -62,8 +63,9 @@ These hold for every line that you could type, at any point in any game.
 
 ## Where the proofs stop
 - They begin with the command that a line is read as. Which command your words mean is only tested.
-  That includes whether a line asks to dock, and whether it's faithful to a note. It includes the
-  hints too: a test types every possible hint back, just as it's printed.
+  That includes whether a line is garbled, what follows a greeting, whether a line asks to dock, and
+  whether it's faithful to a note. It includes the hints too: a test types every possible hint back,
+  just as it's printed.
 - They end with what a reply quotes. Its wording and its layout on the screen are only tested.
 - They take the story in src/facts.stet as given: each fact's topic, first bank and premises. Tests
   check which first memories the arguments rest on.

@@ -21,6 +21,7 @@ pub type Until = next_turn | light(Light) | brightest(Bank)
 
 // A line that isn't understood costs no turn.
 pub type Confusion =
+  | garbled
   | unknown_line
   | unknown_topic
   | unknown_wait
@@ -47,6 +48,8 @@ const question_words = words.split("ask who what where when why how do does did 
 pub fn parse(line: Str, notebook: Notebook) -> Command {
   // However it's worded, a line can only repeat or ask why of a statement that's in the notes.
   claim if succeeds and result is :talk(:repeat(fact)) | :why(fact) { notebook.has(fact) }
+
+  if words.is_garbled(line) { fail Confusion.garbled }
 
   typed = words.split(line)
   whole = parse_words(typed, line, notebook)

@@ -13,6 +13,7 @@ import ./screen
 import ./sky { Bank, Light }
 import ./station { Station }
 import ./voice { Line }
+import ./words
 
 pub type Stage = holding | docked | left
 
@@ -114,6 +115,9 @@ pub fn Game.play(edit self, line: Str) -> Text {
   } else {
     self == old self
   }
+
+  // A garbled line is never one that's understood.
+  claim if words.is_garbled(line) { self == old self }
 
   action = command.parse(line, @notebook) catch confusion {
     return narration.explain(confusion, @notebook) + @status()

@@ -50,6 +50,7 @@ pub fn explain(confusion: Confusion, notebook: Notebook) -> Text {
   proved require if confusion is :misquoted(fact) { notebook.has(fact) }
 
   match confusion {
+    :garbled => "The radio garbles that line. Type it again in plain words.\n"
     :unknown_line => screen.paragraph(
       "The station trusts only its own words. Ask it something, or repeat a note. \"help\" says how."
     )

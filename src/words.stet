@@ -1,5 +1,21 @@
 // Splits what the player types into words that can be compared.
 
+// Whether the line has a control character, a stray one from outside ASCII, or a minus before a
+// digit. Splitting would drop those, and leave words that the player didn't mean.
+pub fn is_garbled(line: Str) -> Bool {
+  var follows_minus = false
+  for key in line.chars {
+    if not is_plain(key) or (follows_minus and key is '0'..='9') { return true }
+    follows_minus = key == '-'
+  }
+
+  false
+}
+
+fn is_plain(key: Char) -> Bool {
+  key is ' '..='~' | '\t' | '\r' | '‘' | '’' | '“' | '”' | '–' | '—' | '…'
+}
+
 // Lower case, without punctuation. A time such as 04:12 stays in one piece.
 pub fn split(text: Str) -> List<Text> {
   var words = List<Text>(), word = ""
