@@ -4,6 +4,9 @@
 - SPEC.md doesn't say how much "what you have just said" covers. Here it's one statement, for one
   reply. If a line could carry every premise, the light wouldn't matter.
 - SPEC.md gives no way to lose, so there is none: no fuel, no clock, and no saved game.
+- Should a refusal name its fears while the docking rule is dark? You wrote that it names exactly
+  the lit fears whose answers are dark, but as a check to add and not as a fault. So it still names
+  none in lights 2 to 5, where it only asks how docking is done.
 - Does "Tamsin never left home. She is only late" contradict a fear? Here it doesn't, since you
   didn't list it. With that lit, the station can still conclude "They left me, and chose never to
   call", or call you an impostor if "The pilot is Tamsin" is dark.
@@ -39,6 +42,7 @@
 - A fear is a false conclusion, and is as permanent as any other. It doesn't arise while a copy of
   it is lit, or while its answer is in mind or is being drawn in the same reply. It stops a docking
   only while it's lit and its one answer isn't, whatever else contradicts it.
+- While the docking rule is lit, a refusal to dock names exactly the lit fears whose answers are dark.
 - The accounts of the crew are the station's guesses, and aren't stored. The lit memories that each
   is made from are listed under it. It goes by the first of these that's lit: the lifeboat made
   port, it saved them, they left in the lifeboat, it killed them, they're missing.

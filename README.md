@@ -56,7 +56,8 @@ These hold for every line that you could type, at any point in any game.
   fits, which may be this one. Other commands take none, and a line that's garbled or isn't
   understood changes nothing.
 - **Docking.** A request to dock succeeds exactly when the docking rule and its three conditions are
-  lit, and every lit fear has its answer lit too. No line docks you at any other time.
+  lit, and every lit fear has its answer lit too. No line docks you at any other time. While the
+  rule is lit, a refusal names exactly the lit fears whose answers are dark. Otherwise it names none.
 - **You can always win.** There's always a hint, and its move adds a note, stores a conclusion or
   docks. Making the hints' moves, one after another, always ends in docking.
 - **No line crashes or hangs the game,** short of running out of memory or taking 2^63 turns.

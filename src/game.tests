@@ -256,6 +256,22 @@ test "a fear that's already stored still keeps the berth shut, until its own ans
     """
 }
 
+test "a refusal doesn't blame a fear whose answer is lit" {
+  var game = after(["wait for 3", "ask me", "ask storm", "wait for 6", "say 1"])
+  expect game.reply_to("dock") == """
+    "I want to open the door. I may not."
+         [11] Crew may dock, if the berth is free and I am safe to be near.
+              (PROCEDURE)
+          [?] Are you one of my crew? (not worked out yet)
+          [?] Is the berth free? (not worked out yet)
+          [?] Am I safe to be near? (not worked out yet)
+    "And I can't, while I think this."
+          [8] I killed them. (GRIEF, from 7 + 6)
+          [?] Did anyone get away? (not worked out yet)
+
+    """
+}
+
 // A game in which PROCEDURE holds all that docking needs, and it's light 7.
 fn convinced() -> Game {
   var game = after(["ask me", "ask storm", "ask crew", "ask me"])

@@ -53,6 +53,22 @@ pub spec fn recalls_all(lines: [Line], mind: Mind, topic: Topic) -> Bool {
   }
 }
 
+spec fn recalls(lines: [Line], fact: Fact) -> Bool {
+  any line in lines { line is :recalled(memory) and memory.fact == fact }
+}
+
+// Whether the lines name just the lit fears whose answers are dark. They name none while the
+// docking rule is dark.
+spec fn blames_open_fears(lines: [Line], mind: Mind) -> Bool {
+  every fact: Fact {
+    recalls(lines, fact) == (reason.is_lit(mind, :rule) and is_open_fear(mind, fact))
+  }
+}
+
+spec fn is_open_fear(mind: Mind, fact: Fact) -> Bool {
+  reason.is_lit(mind, fact) and fact.answer() is some(comfort) and not reason.is_lit(mind, comfort)
+}
+
 pub fn greeting(mind: Mind) -> Line {
   style = manner.of(mind.light)
   :speech(if mind.knows(:tamsin) { style.greeting_for_tamsin } else { style.greeting })
@@ -69,6 +85,9 @@ pub fn reply(mind: Mind, prompt: Prompt, conclusions: [Conclusion]) -> List<Line
   // It states each conclusion and all its premises, and answers a question with all that's lit.
   claim every conclusion in conclusions { states(result, mind, conclusion) }
   claim if prompt is :ask(topic) { recalls_all(result, mind, topic) }
+
+  // A refusal to dock names the fears that are in the way, and no others.
+  claim if prompt is :dock and conclusions.is_empty() { blames_open_fears(result, mind) }
 
   drawn = conclusions.flat_map(conclusion => argue(mind, conclusion))
   match prompt {
@@ -187,16 +206,24 @@ fn sketch(hunch: Hunch) -> List<Line> {
 
 fn refuse(mind: Mind) -> List<Line> {
   claim every line in result { is_from_mind(line, mind, :dock) }
+  claim blames_open_fears(result, mind)
 
   var lines: List<Line> = [:speech(manner.of(mind.light).refusal)]
 
   // Without the rule, it can't even say what the conditions are.
   if not mind.knows(:rule) { return lines + [:lacking(:rule)] }
 
-  for hunch in reason.hunches(mind, :dock) { lines.append(sketch(hunch)) }
+  for hunch in reason.hunches(mind, :dock) {
+    invariant every line in lines { line is not :recalled(_) }
+
+    lines.append(sketch(hunch))
+  }
 
   fears = mind.open_fears().map(memory => memory.fact)
-  for fear in Fact.all {
+  prove every fact: Fact { fears.has(fact) == is_open_fear(mind, fact) }
+  for at, fear in Fact.all {
+    invariant every fact: Fact { recalls(lines, fact) == (Int(fact) < at and fears.has(fact)) }
+
     if fears.has(fear) and mind.find(fear) is some(memory) and fear.answer() is some(comfort) {
       lines.append([
         :speech("And I can't, while I think this."),

@@ -81,6 +81,28 @@ test "a refusal says what's in the way" {
     == [:recalled(Memory { fact: :killed, bank: :names }), :lacking(:escaped)]
 }
 
+const fears_and_answers: List<(Fact, Fact)> = [
+  (:impostor, :grown),
+  (:killed, :escaped),
+  (:abandoned, :deaf),
+]
+
+test "a refusal follows each open fear with a question about its own answer" {
+  var lit: List<Fact> = [:tamsin, :saved], expected: List<Line> = [:lacking(:berth_free)]
+  for (fear, comfort) in fears_and_answers {
+    is_afraid = each(false, true)
+    is_answered = each(false, true)
+    if is_afraid { lit.push(fear) }
+    if is_answered { lit.push(comfort) }
+    if is_afraid and not is_answered {
+      expected.append([:recalled(Memory { fact: fear, bank: :names }), :lacking(comfort)])
+    }
+  }
+
+  lines = respond(mind_in(:solemn, lit), :dock)
+  expect lines.filter(line => line is :recalled(_) | :lacking(_)) == expected
+}
+
 test "it always replies, and uses your name only while that's in mind" (
   light: Light,
   conclusions: List<Fact>,
