@@ -43,6 +43,7 @@
   it is lit, or while its answer is in mind or is being drawn in the same reply. It stops a docking
   only while it's lit and its one answer isn't, whatever else contradicts it.
 - While the docking rule is lit, a refusal to dock names exactly the lit fears whose answers are dark.
+- When I repeat a fear, it recalls that fear's own answer if that's lit, and otherwise asks for it.
 - The accounts of the crew are the station's guesses, and aren't stored. The lit memories that each
   is made from are listed under it. It goes by the first of these that's lit: the lifeboat made
   port, it saved them, they left in the lifeboat, it killed them, they're missing.

@@ -43,7 +43,8 @@ These hold for every line that you could type, at any point in any game.
   already in the lit bank that's named. The conclusion is stored in the brightest bank.
 - **Fears.** It never concludes that you're an impostor while "The pilot is Tamsin" is lit, or that
   it killed them while "The lifeboat made port" or "I saved them" is. Nor does it conclude one of
-  those and its fear in the same reply.
+  those and its fear in the same reply. When you repeat a fear, it recalls that fear's own answer if
+  that's lit, and otherwise asks for it.
 - **Replies.** A reply quotes only lit memories, what you just said and what it has just concluded.
   It states each new conclusion and its premises, and a question gets every lit fact on its topic.
 - **Memory.** No line erases, alters or moves a memory, and only the brightest bank gains any.
@@ -68,8 +69,8 @@ These hold for every line that you could type, at any point in any game.
   whether it's faithful to a note. It includes the hints too: a test types every possible hint back,
   just as it's printed.
 - They end with what a reply quotes. Its wording and its layout on the screen are only tested.
-- They take the story in src/facts.stet as given: each fact's topic, first bank and premises. Tests
-  check which first memories the arguments rest on.
+- They take the story in src/facts.stet as given: each fact's topic, first bank and premises, and
+  each fear's answer. Tests check those answers, and which first memories the arguments rest on.
 
 ## What's only tested
 - That the printed replies, notes and status line match the reasoning and the tumble.

@@ -272,6 +272,15 @@ test "a refusal doesn't blame a fear whose answer is lit" {
     """
 }
 
+test "a repeated fear sends you after its own answer" {
+  var game = after(["wait for 3", "ask me", "wait for 6", "say 1", "wait for 6"])
+  expect game.reply_to("say 6") == """
+    "Please don't. I can't put that down until I know one thing."
+          [?] How old ought you to be by now? (note 4, in the dark)
+
+    """
+}
+
 // A game in which PROCEDURE holds all that docking needs, and it's light 7.
 fn convinced() -> Game {
   var game = after(["ask me", "ask storm", "ask crew", "ask me"])

@@ -69,6 +69,15 @@ spec fn is_open_fear(mind: Mind, fact: Fact) -> Bool {
   reason.is_lit(mind, fact) and fact.answer() is some(comfort) and not reason.is_lit(mind, comfort)
 }
 
+// Whether the lines recall this fact if it's lit, and ask for it if it isn't, and do so of no
+// other.
+spec fn reaches_for(lines: [Line], mind: Mind, wanted: Fact) -> Bool {
+  every fact: Fact {
+    recalls(lines, fact) == (fact == wanted and reason.is_lit(mind, fact))
+      and lines.has(:lacking(fact)) == (fact == wanted and not reason.is_lit(mind, fact))
+  }
+}
+
 pub fn greeting(mind: Mind) -> Line {
   style = manner.of(mind.light)
   :speech(if mind.knows(:tamsin) { style.greeting_for_tamsin } else { style.greeting })
@@ -88,6 +97,11 @@ pub fn reply(mind: Mind, prompt: Prompt, conclusions: [Conclusion]) -> List<Line
 
   // A refusal to dock names the fears that are in the way, and no others.
   claim if prompt is :dock and conclusions.is_empty() { blames_open_fears(result, mind) }
+
+  // A repeated fear has it recall that fear's own answer, or else ask for it.
+  claim if prompt is :repeat(fear) and fear.answer() is some(comfort) {
+    reaches_for(result, mind, comfort)
+  }
 
   drawn = conclusions.flat_map(conclusion => argue(mind, conclusion))
   match prompt {

@@ -103,6 +103,15 @@ test "a refusal follows each open fear with a question about its own answer" {
   expect lines.filter(line => line is :recalled(_) | :lacking(_)) == expected
 }
 
+test "each fear, when it's repeated, has its own answer recalled or asked for" {
+  light = each(Light.all)
+  (fear, comfort) = each(fears_and_answers)
+  others = Fact.all.filter(fact => fact.is_conclusion() and fact != comfort)
+  expect respond(mind_in(light, others), :repeat(fear))[1..] == [:lacking(comfort)]
+  expect respond(mind_in(light, others + [comfort]), :repeat(fear))[1..]
+    == [:recalled(Memory { fact: comfort, bank: light.brightest })]
+}
+
 test "it always replies, and uses your name only while that's in mind" (
   light: Light,
   conclusions: List<Fact>,
