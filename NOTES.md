@@ -1,22 +1,14 @@
 # Notes
 
 ## Open questions
-- SPEC.md doesn't say how much "what you have just said" covers. Here it's one statement, for one
-  reply. If a line could carry every premise, the light wouldn't matter.
-- SPEC.md gives no way to lose, so there is none: no fuel, no clock, and no saved game.
 - Should a refusal name its fears while the docking rule is dark? You wrote that it names exactly
   the lit fears whose answers are dark, but as a check to add and not as a fault. So it still names
   none in lights 2 to 5, where it only asks how docking is done.
 - Does "Tamsin never left home. She is only late" contradict a fear? Here it doesn't, since you
   didn't list it. With that lit, the station can still conclude "They left me, and chose never to
   call", or call you an impostor if "The pilot is Tamsin" is dark.
-- How much English should it follow? A question's topic goes by keywords, so "what is your name?" is
-  taken to be about the pilot. Pronouns are ignored, so "you are missing" repeats "The crew are
-  missing". Each takes a turn, where it could ask instead.
 - Should "Hello there, may I dock?" ask to dock? "Hello, may I dock?" does, but with "there" or
   "station" it's only a hail, since you asked for requests to stay as they were.
-- Should `sky` show the lights that `wait for` drifted past? Here it does, so one `wait for 8` gives
-  away the whole tumble.
 
 ## Rules that must always hold
 1. The station reasons only from its lit banks and the line that I've just said.
@@ -32,6 +24,9 @@
 10. A garbled line changes nothing.
 
 ## Other rules that a player would notice
+- A line carries one statement, for one reply.
+- There's no way to lose: no fuel, no clock, and no saved game.
+- `sky` shows the lights that I drifted past, since I watched them go by.
 - The station thinks only about what the line brings up, and takes one step at a time. Waiting draws
   no conclusions.
 - A question draws a conclusion on its topic if every premise is lit, and no copy of it is.

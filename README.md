@@ -35,6 +35,10 @@ story, it can conclude some terrible things.
 The last two rows cost no turn. Nor does a line that the radio garbles, such as `say -1` or one with
 a stray key's code in it.
 
+It follows only a little English. A question's topic goes by keywords, so `what is your name?` is
+taken to be about you, the pilot. A note's pronouns are ignored, so `you are missing` repeats "The
+crew are missing".
+
 ## What's proved
 These hold for every line that you could type, at any point in any game.
 

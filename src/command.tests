@@ -13,6 +13,7 @@ test "questions find their topics" {
   expect read(each("ask crew", "crew", "What happened to the crew?", "why did they leave"))
     == :talk(:ask(:crew))
   expect read(each("ask me", "ask about me", "Who am I?", "do you know me")) == :talk(:ask(:pilot))
+  expect read("what is your name?") == :talk(:ask(:pilot))
   expect read(each("who are you", "tell me about yourself")) == :talk(:ask(:station))
   expect read(each("ask dock", "how do I dock?")) == :talk(:ask(:docking))
   expect read("what happened?") == :talk(:ask(:storm))
