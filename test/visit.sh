@@ -30,3 +30,15 @@ wait $!
   yes 'ask crew' | head -n 80000
 } | "$PROGRAM" | tail -n 2 > out
 grep -q '^-- Light 1 of 8' out
+
+# A question is still heard after a million greetings, and one stray key at the end garbles it all.
+greetings() { yes 'hi there' | head -n 1000000 | tr '\n' ' '; }
+{
+  greetings
+  echo 'where is everyone?'
+  greetings
+  printf 'where is everyone?\177\n'
+} | "$PROGRAM" > out
+grep -q 'Every cabin is cold and empty. (EYES)' out
+grep -q '^The radio garbles that line' out
+tail -n 2 out | grep -q '^-- Light 2 of 8'
