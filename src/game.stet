@@ -169,6 +169,8 @@ fn Game.perform(edit self, action: Command) -> Text {
 }
 
 fn Game.turn(edit self) {
+  claim @turns == old @turns + 1
+
   @station.turn()
   @turns = count_turn(@turns)
 }
