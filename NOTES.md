@@ -1,14 +1,7 @@
 # Notes
 
 ## Open questions
-- Should a refusal name its fears while the docking rule is dark? You wrote that it names exactly
-  the lit fears whose answers are dark, but as a check to add and not as a fault. So it still names
-  none in lights 2 to 5, where it only asks how docking is done.
-- Does "Tamsin never left home. She is only late" contradict a fear? Here it doesn't, since you
-  didn't list it. With that lit, the station can still conclude "They left me, and chose never to
-  call", or call you an impostor if "The pilot is Tamsin" is dark.
-- Should "Hello there, may I dock?" ask to dock? "Hello, may I dock?" does, but with "there" or
-  "station" it's only a hail, since you asked for requests to stay as they were.
+None.
 
 ## Rules that must always hold
 1. The station reasons only from its lit banks and the line that I've just said.
@@ -17,15 +10,30 @@
 4. The tumble repeats exactly, so I can learn it.
 5. Its manner, and its account of the crew, differ in every combination of lit banks.
 6. It lets me dock when I've convinced it, and never before.
-7. Nothing that I say can make the game impossible to win.
+7. Without `--fuel`, nothing that I say can make the game impossible to win.
 8. I can repeat only what the station has said, and each of my notes is something that it holds.
 9. It never takes up a fear while a lit conclusion contradicts it. "The pilot is Tamsin" contradicts
    "The pilot is an impostor". "The lifeboat made port" and "I saved them" contradict "I killed them".
 10. A garbled line changes nothing.
+11. A game on fuel goes on exactly as long as some way to dock fits the fuel. Following its hints
+    never lowers my spare, and always docks.
+12. Fuel changes nothing of what the station says, concludes or remembers, or of how it tumbles.
 
 ## Other rules that a player would notice
 - A line carries one statement, for one reply.
-- There's no way to lose: no fuel, no clock, and no saved game.
+- There's no clock and no saved game, and without `--fuel` there's no way to lose.
+- `--fuel` takes 14 to 99. Any other value is refused on standard error, with status 2 and no game.
+  For a number outside the range, the message gives the range.
+- Every turn burns one unit, including each turn of a wait and the turn that docks, which may burn
+  the last. The turns needed are the fewest in which any play could dock, and my spare is the fuel
+  less those.
+- The first turn that leaves the spare below zero ends the game, with status 0, even in the middle
+  of a wait. In place of the status come the sums, and the hint from just before that turn.
+- On fuel, a hint begins a shortest way that first waits longest. Its move is the first of these that
+  keeps to a shortest way: `dock`; `ask` me, crew, docking, lifeboat, storm, station; `say` with the
+  lowest number.
+- A win on fuel ends with the fuel left, and how many times I typed `hint`. An ordinary win ends by
+  offering `--fuel 24`.
 - `sky` shows the lights that I drifted past, since I watched them go by.
 - The station thinks only about what the line brings up, and takes one step at a time. Waiting draws
   no conclusions.
@@ -38,6 +46,8 @@
   it is lit, or while its answer is in mind or is being drawn in the same reply. It stops a docking
   only while it's lit and its one answer isn't, whatever else contradicts it.
 - While the docking rule is lit, a refusal to dock names exactly the lit fears whose answers are dark.
+  While the rule is dark, it names none.
+- "Tamsin never left home" contradicts no fear.
 - When I repeat a fear, it recalls that fear's own answer if that's lit, and otherwise asks for it.
 - The accounts of the crew are the station's guesses, and aren't stored. The lit memories that each
   is made from are listed under it. It goes by the first of these that's lit: the lifeboat made
@@ -50,8 +60,8 @@
   "I called" does with "Nobody has ever called", the game shows the note instead, and takes no turn.
   One word alone just names the note.
 - An opening "hello", "hi" or "hail" is taken off, with one "there", "station" or "Kittiwake" straight
-  after it. If the rest, typed alone, would ask about a topic or repeat a note, the line does that.
-  Any other line that opens so is a request to dock or a hail, even if the rest isn't understood.
+  after it. If the rest, typed alone, would ask about a topic, repeat a note or ask to dock, the line
+  does that. Any other line that opens so is a hail, even if the rest isn't understood.
 - A line asks to dock only if it's a plain request, such as "may I dock?", with at most a greeting,
   an introduction or a "please". If it's unclear, the game says what to type, and takes no turn.
 - A line is garbled if it has a control character other than a tab or a carriage return, anything
