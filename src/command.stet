@@ -55,9 +55,9 @@ pub fn parse(line: Str, notebook: Notebook) -> Command {
   whole = parse_words(typed, line, notebook)
   if whole != :hello { return whole }
 
-  // A greeting gives way to a question or a note that follows it, and to nothing else.
+  // A greeting gives way to a question, a note or a request to dock, and to nothing else.
   rest = parse_words(after_greetings(typed), line, notebook) catch _ { return :hello }
-  if rest is :talk(:ask(_) | :repeat(_)) { rest } else { :hello }
+  if rest is :talk(_) { rest } else { :hello }
 }
 
 // Takes off each opening greeting, with at most one form of address.

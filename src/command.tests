@@ -79,6 +79,8 @@ test "a request to dock is one however it's introduced, and whatever is in the n
     for opening in [
       "",
       "Hello, ",
+      "Hello there, ",
+      "Hail, station! ",
       "Please ",
       "I am crew. ",
       "I'm your crew, ",
@@ -156,7 +158,7 @@ const sample_lines = [
 fn meaning_after_greeting(line: Str, rest: Str) -> Command {
   if is_request_to_dock(words.split(line)) { return :talk(:dock) }
   alone = read(rest) catch _ { return :hello }
-  if alone is :talk(:ask(_) | :repeat(_)) { alone } else { :hello }
+  if alone is :talk(_) { alone } else { :hello }
 }
 
 fn expect_greetings_before(rest: Str) {
@@ -171,11 +173,11 @@ fn expect_greetings_before(rest: Str) {
   }
 }
 
-test "a greeting gives way to a question or a note, and to no other kind of line" {
+test "a greeting gives way to a question, a note or a request to dock, and to no other kind of line" {
   for rest in sample_lines { expect_greetings_before(rest) }
 }
 
-test "a greeting gives way to any words that would ask or repeat alone" (picks: List<u8>) {
+test "a greeting gives way to any words that would ask, repeat or dock alone" (picks: List<u8>) {
   vocabulary = sample_lines.flat_map(line => words.split(line)) + ["kittiwake", "?"]
   rest = picks.first_items(5).map(pick => vocabulary[Int(pick) % vocabulary.size])
   expect_greetings_before(rest.join(" "))

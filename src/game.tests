@@ -113,7 +113,7 @@ test "a condition of the docking rule isn't taken for the rule" {
   expect game.turns == 1
 }
 
-test "a question or a note after a greeting is heard, and any other such line is as it was" {
+test "a question, a note or a request after a greeting is heard, and any other such line hails" {
   var game = Game(), plain = Game()
   for (line, meaning) in [
     ("Hello, where is everyone?", "ask crew"),
@@ -123,6 +123,8 @@ test "a question or a note after a greeting is heard, and any other such line is
     ("hi quit", "hello"),
     ("Hail Kittiwake, every cabin is cold and empty", "say 1"),
     ("Hello, may I dock?", "dock"),
+    ("Hello there, may I dock?", "dock"),
+    ("Hello there, I don't want to dock", "hello"),
   ] {
     expect game.play(line) == plain.play(meaning)
   }
