@@ -1,12 +1,9 @@
 import random
 import ./facts { Fact, Topic }
 import ./sky { Light }
+import ./visits { aimless_line, played, wander }
 
-fn after(lines: [Str]) -> Game {
-  var game = Game()
-  for line in lines { _ = game.play(line) }
-  game
-}
+fn after(lines: [Str]) -> Game { played(Game(), lines) }
 
 // What the line prints, without the status line that follows it.
 fn Game.reply_to(edit self, line: Str) -> Text { copy @play(line).cut_text("\n-- Light").0 }
@@ -389,22 +386,6 @@ test "the hints win after all three fears have been stirred up" {
     .filter(fact => fact.is_fear())
     .all(fear => game.notebook.number_of(fear) is not none)
   _ = game.follow_hints()
-}
-
-// Most of these repeat notes, since those are what change the station.
-fn aimless_line(edit rng: random.Rng, game: Game) -> Text {
-  match rng.below(6) {
-    0 => "ask {Topic.all[rng.below(Topic.all.size)].name}"
-    1 => "wait"
-    else => "say {1 + rng.below(game.notebook.notes.size + 1)}"
-  }
-}
-
-// A long, aimless visit.
-fn wander(seed: u64, length: u8) -> Game {
-  var game = Game(), rng = random.new(seed)
-  for _ in 0..length { _ = game.play(aimless_line(edit rng, game)) }
-  game
 }
 
 test "whatever has been said, the hints still win" (seed: u64, length: u8) {
