@@ -9,7 +9,7 @@ import ./reason { Prompt }
 import ./sky { Bank, Light }
 import ./station { Station }
 
-pub type Position { pub readonly light: Light, pub readonly notes: FactSet, banks: [FactSet; 6] }
+pub type Position { pub readonly light: Light, notes: FactSet, banks: [FactSet; 6] }
 
 const conclusions = Fact.all.filter(fact => fact.is_conclusion())
 const premise_sets = Fact.all.map(fact => FactSet.of(fact.premises()))
@@ -36,6 +36,10 @@ fn Position.awake(self) -> FactSet {
 
 // Whether a request to dock would succeed now.
 pub fn Position.is_convinced(self) -> Bool { draws(@awake(), :dock, :cleared) }
+
+pub fn Position.allows(self, prompt: Prompt) -> Bool {
+  if prompt is :repeat(fact) { @notes.has(fact) } else { true }
+}
 
 pub fn Position.after_waiting(self) -> Position { Position { ..self, light: @light.next() } }
 
@@ -93,4 +97,19 @@ fn follows(awake: FactSet, prompt: Prompt, fact: Fact) -> Bool {
 
 fn has_open_fear(awake: FactSet) -> Bool {
   Fact.all.any(fact => awake.has(fact) and fact.answer() is some(answer) and not awake.has(answer))
+}
+
+// The next position if the pilot could say everything at once, and no fear arose. No real turn
+// achieves more, so a search can give up wherever these turns wouldn't be enough.
+pub fn Position.at_best(self) -> Position {
+  awake = @awake()
+  var drawn = FactSet()
+  for fact in conclusions {
+    dark = premises_of(fact).difference(awake)
+    if not fact.is_fear() and not dark.has_several() and @notes.has_all(dark) {
+      drawn = drawn.plus(fact)
+    }
+  }
+
+  @after_learning(drawn, awake)
 }

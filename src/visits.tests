@@ -5,6 +5,12 @@ import ./game { Game }
 import ./position { Position }
 import ./reason { Prompt }
 
+// The owner's way to dock in 14 turns.
+pub const best_play = [
+  "wait for 3", "ask me", "ask crew", "ask lifeboat", "say 5", "ask docking", "say 8", "say 4",
+  "ask storm", "say 16", "say 12", "say 20", "dock",
+]
+
 // Most of these repeat notes, since those are what change the station.
 pub fn aimless_line(edit rng: random.Rng, game: Game) -> Text {
   match rng.below(6) {
