@@ -1,7 +1,11 @@
 import ./game { Game }
-import ./visits { best_play, played, position_of, things_to_say, wander }
+import ./visits { best_play, played, things_to_say, wander }
 
-fn needed(game: Game) -> Int { turns_needed(position_of(game)) }
+fn way_from(game: Game) -> Way { shortest_way(game.station, game.notebook) }
+
+fn needed(game: Game) -> Int {
+  if game.stage == :docked { 0 } else { way_from(game).turns }
+}
 
 test "a new game needs 14 turns, and each turn of the best play leaves one fewer" {
   var game = Game()
@@ -24,10 +28,35 @@ test "the turns needed are one more than the best move leaves" (seed: u64, lengt
   set_time_limit(120s)
   start = wander(seed, length)
   lines = things_to_say(start).map(((line, _)) => line) + ["wait"]
-  left = lines.map(line => {
-    game = played(start, [line])
-    if game.stage == :docked { 0 } else { needed(game) }
-  })
+  expect lines.map(line => needed(played(start, [line]))).min() == needed(start) - 1
+}
 
-  expect left.min() == needed(start) - 1
+test "a way waits as long as it can" {
+  expect way_from(Game()).first_move == Move { light: :fond, prompt: :ask(:pilot) }
+  expect way_from(played(Game(), ["wait for 3", "ask me", "wait for 1", "say 4"])).first_move
+    == Move { light: :wary, prompt: :ask(:crew) }
+}
+
+// The ticket's rule for a hint, by trying each wait and each line in the real game.
+fn preferred_move(start: Game) -> Move? {
+  turns = needed(start)
+  for waits, light in reverse start.station.light.onward() {
+    waited = played(start, ["wait for {light.number()}"])
+    if waits + needed(waited) > turns { continue }
+
+    for (line, prompt) in things_to_say(waited) {
+      if waits + 1 + needed(played(waited, [line])) == turns { return Move { light, prompt } }
+    }
+  }
+
+  none
+}
+
+test "a way begins with the longest wait, and then the first line that fits" (
+  seed: u64,
+  length: u8,
+) {
+  set_time_limit(120s)
+  game = wander(seed, length)
+  expect way_from(game).first_move == preferred_move(game)
 }
