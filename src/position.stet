@@ -12,8 +12,12 @@ import ./station { Station }
 pub type Position { pub readonly light: Light, notes: FactSet, banks: [FactSet; 6] }
 
 const conclusions = Fact.all.filter(fact => fact.is_conclusion())
+const helpful_conclusions = conclusions.filter(fact => is_helpful(fact))
 const premise_sets = Fact.all.map(fact => FactSet.of(fact.premises()))
 const topic_sets = Topic.all.map(topic => FactSet.of(Fact.all.filter(fact => fact.topic == topic)))
+
+// Whether docking could ever rest on this fact.
+fn is_helpful(fact: Fact) -> Bool { not fact.is_fear() and fact is not :late | :cleared }
 
 fn premises_of(fact: Fact) -> FactSet { premise_sets[Int(fact)] }
 
@@ -99,16 +103,26 @@ fn has_open_fear(awake: FactSet) -> Bool {
   Fact.all.any(fact => awake.has(fact) and fact.answer() is some(answer) and not awake.has(answer))
 }
 
-// The next position if the pilot could say everything at once, and no fear arose. No real turn
-// achieves more, so a search can give up wherever these turns wouldn't be enough.
-pub fn Position.at_best(self) -> Position {
+// With luck, all that's lit gets noted, no fear arises, and a question draws its conclusions even
+// while copies are lit. So knowing more can only help, which isn't true of a real turn.
+pub fn Position.after_lucky(self, prompt: Prompt) -> Position {
+  awake = @awake()
+  in_mind = if prompt is :repeat(said) { awake.plus(said) } else { awake }
+  var drawn = FactSet()
+  for fact in helpful_conclusions {
+    if brings_up(prompt, fact) and in_mind.has_all(premises_of(fact)) { drawn = drawn.plus(fact) }
+  }
+
+  @after_learning(drawn, awake)
+}
+
+// The next position if the pilot were that lucky, and could say everything at once.
+pub fn Position.after_everything(self) -> Position {
   awake = @awake()
   var drawn = FactSet()
-  for fact in conclusions {
+  for fact in helpful_conclusions {
     dark = premises_of(fact).difference(awake)
-    if not fact.is_fear() and not dark.has_several() and @notes.has_all(dark) {
-      drawn = drawn.plus(fact)
-    }
+    if not dark.has_several() and @notes.has_all(dark) { drawn = drawn.plus(fact) }
   }
 
   @after_learning(drawn, awake)

@@ -1,5 +1,6 @@
 // Finds the shortest ways to dock. Like the hints, this is the narrator's work.
-import ./facts { Fact, Topic }
+import ./facts { Topic }
+import ./goals { Goal }
 import ./hint { Move }
 import ./notebook { Notebook }
 import ./position { Position }
@@ -9,14 +10,7 @@ import ./station { Station }
 // The turns include the one that docks.
 pub data Way { turns: Int, first_move: Move }
 
-// To dock from this position after exactly this many other turns. That fixes the light at docking,
-// which rules out far more than a limit on the turns would.
-data Goal { position: Position, turns: Int }
-
 type Search { dead_ends: Set<Goal> = Set() }
-
-const requests = [Prompt.dock] + Topic.all.map(topic => Prompt.ask(topic))
-const all_prompts = requests + Fact.all.map(fact => Prompt.repeat(fact))
 
 // Of the shortest ways, this takes one that first waits longest, and then the preferred prompt.
 pub fn shortest_way(station: Station, notebook: Notebook) -> Way {
@@ -28,7 +22,9 @@ pub fn shortest_way(station: Station, notebook: Notebook) -> Way {
 }
 
 fn prompts_by_preference(notebook: Notebook) -> List<Prompt> {
-  requests + notebook.notes.map(note => Prompt.repeat(note.fact))
+  [Prompt.dock]
+    + Topic.all.map(topic => Prompt.ask(topic))
+    + notebook.notes.map(note => Prompt.repeat(note.fact))
 }
 
 fn Search.nearest_goal(edit self, position: Position) -> Goal {
@@ -40,7 +36,7 @@ fn Search.nearest_goal(edit self, position: Position) -> Goal {
 fn Search.after_longest_wait(edit self, start: Goal) -> Goal {
   var goal = start
   while goal.turns > 0 {
-    later = Goal { position: goal.position.after_waiting(), turns: goal.turns - 1 }
+    later = goal.by_way_of(goal.position.after_waiting())
     if not @can_reach(later) { break }
     goal = later
   }
@@ -52,42 +48,58 @@ fn Search.first_prompt(edit self, goal: Goal, prompts: [Prompt]) -> Prompt {
   if goal.turns == 0 { return :dock }
 
   for prompt in prompts {
-    if @can_reach(Goal { position: goal.position.after(prompt), turns: goal.turns - 1 }) {
-      return prompt
-    }
+    if @can_reach(goal.by_way_of(goal.position.after(prompt))) { return prompt }
   }
 
   panic("a way that doesn't begin with a wait begins with a prompt")
 }
 
-// This goes depth first, since a goal that can be reached at all usually can in many ways.
 fn Search.can_reach(edit self, start: Goal) -> Bool {
-  var seen = replace(edit @dead_ends, Set()), pending: List<Goal> = [start]
-  while pending.pop() is some(goal) {
-    if not is_hopeful(goal) or not seen.add(goal) { continue }
+  var walk = Walk(start)
+  while walk.next_open_goal(edit @dead_ends) is some(goal) {
     if goal.turns == 0 { return true }
-
-    for position in next_positions(goal.position) {
-      pending.push(Goal { position, turns: goal.turns - 1 })
-    }
+    if @can_reach_eased(goal) { walk.expand() } else { walk.skip() }
   }
 
-  // Only a search that fails has finished with all that it saw.
-  @dead_ends = seen
   false
 }
 
-fn is_hopeful(goal: Goal) -> Bool {
-  var best = goal.position
-  for _ in 0..goal.turns { best = best.at_best() }
-  best.is_convinced()
-}
-
-fn next_positions(position: Position) -> List<Position> {
-  var positions: List<Position> = [position.after_waiting()]
-  for prompt in all_prompts {
-    if position.allows(prompt) { _ = positions.push_unique(position.after(prompt)) }
+fn Search.can_reach_eased(edit self, start: Goal) -> Bool {
+  var walk = Walk(Goal { ..start, is_eased: true })
+  while walk.next_open_goal(edit @dead_ends) is some(goal) {
+    if goal.turns == 0 { return true }
+    walk.expand()
   }
 
-  positions
+  false
+}
+
+// A depth-first walk, since a goal that can be reached at all usually can in many ways. An expanded
+// goal stays on the stack, below the goals that it leads to, until they've all failed.
+type Walk { stack: List<Entry> }
+data Entry { goal: Goal, is_expanded: Bool = false }
+
+fn Walk.new(start: Goal) -> Walk { Walk { stack: [Entry { goal: start }] } }
+
+// Drops the goals that have failed, and returns the one that's then on top.
+fn Walk.next_open_goal(edit self, edit dead_ends: Set<Goal>) -> Goal? {
+  while @stack.last() is some(top) {
+    if top.is_expanded {
+      dead_ends.add(top.goal)
+    } else if top.goal.is_hopeful() and not dead_ends.has(top.goal) {
+      return top.goal
+    }
+
+    @skip()
+  }
+
+  none
+}
+
+fn Walk.skip(edit self) { _ = @stack.pop() }
+
+fn Walk.expand(edit self) {
+  top = @stack.size - 1
+  @stack[top].is_expanded = true
+  @stack.append(@stack[top].goal.next_goals().map(goal => Entry { goal }))
 }

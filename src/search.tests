@@ -1,5 +1,5 @@
 import ./game { Game }
-import ./visits { best_play, played, things_to_say, wander }
+import ./visits { best_play, played, position_of, things_to_say, wander }
 
 fn way_from(game: Game) -> Way { shortest_way(game.station, game.notebook) }
 
@@ -21,6 +21,20 @@ test "a missed light or a fear costs turns" {
   expect needed(played(Game(), ["wait for 4"])) == 12
   expect needed(played(Game(), ["wait for 3", "ask me", "ask storm"])) == 12
   expect needed(played(Game(), ["wait for 3", "ask me", "wait for 1"])) == 14
+}
+
+// Without eased goals, the search looks at 800,000 positions here.
+test "it soon sees that four conclusions can't be stored in three turns" {
+  game = played(Game(), [
+    "ask station", "wait for 6", "ask crew", "wait for 1", "ask crew", "wait for 8", "say 3",
+    "wait for 3", "ask me", "say 2", "wait for 2", "say 9", "wait for 5", "say 1", "say 9",
+    "wait for 2", "ask me", "wait for 6", "say 8", "ask docking", "say 4", "wait", "say 19",
+    "wait for 7",
+  ])
+
+  var search = Search {}
+  expect search.nearest_goal(position_of(game)).turns == 8
+  expect search.dead_ends.size < 1000
 }
 
 // Only the true count has this property in every game. The moves here are made in the real game.
