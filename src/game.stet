@@ -4,6 +4,7 @@ part proofs/game, proofs/winning
 import ./command { Command, Until }
 import ./ending
 import ./facts { Fact }
+import ./fuel { Fuel, Shortfall, Tank }
 import ./hint
 import ./mind { Memory }
 import ./narration
@@ -15,13 +16,14 @@ import ./station { Station }
 import ./voice { Line }
 import ./words
 
-pub type Stage = holding | docked | left
+pub type Stage = holding | docked | left | stranded(Shortfall)
 
 pub type Game {
   pub readonly station: Station,
   pub readonly notebook: Notebook,
   pub readonly turns: Int = 0,
   pub readonly stage: Stage = :holding,
+  pub readonly tank: Tank? = none,  // the ordinary game has none
 }
   // The light depends on nothing but the number of turns, and repeats every eight.
   claim @turns >= 0 and @station.light.number() == @turns % 8 + 1
@@ -36,6 +38,11 @@ pub type Game {
   }
 
 pub fn Game.new() -> Game { Game { station: Station(), notebook: Notebook() } }
+
+pub fn Game.on_fuel(amount: Fuel) -> Game {
+  start = Game()
+  Game { ..start, tank: Tank(amount, start.station, start.notebook) }
+}
 
 pub fn Game.opening(self) -> Text { "{narration.opening}\n{@greeting()}{@status()}" }
 
@@ -124,10 +131,18 @@ pub fn Game.play(edit self, line: Str) -> Text {
   }
 
   text = @perform(action)
-  if @stage == :holding { text + @status() } else { text }
+  text + @closing()
 }
 
-fn Game.status(self) -> Text { "\n{screen.status(@station.light)}" }
+fn Game.closing(self) -> Text {
+  match @stage {
+    :holding => @status()
+    :stranded(shortfall) => narration.loss(shortfall, @notebook)
+    :docked | :left => ""
+  }
+}
+
+fn Game.status(self) -> Text { "\n{screen.status(@station.light, @tank)}" }
 
 fn Game.greeting(self) -> Text { screen.reply(@notebook, [voice.greeting(@station.mind())]) }
 
@@ -171,8 +186,16 @@ fn Game.perform(edit self, action: Command) -> Text {
 fn Game.turn(edit self) {
   claim @turns == old @turns + 1
 
+  light = @station.light
   @station.turn()
   @turns = count_turn(@turns)
+  if @stage == :holding and edit @tank is some(tank) {
+    missed = tank.way.first_move
+    tank.burn(@station, @notebook)
+    if tank.spare() < 0 {
+      @stage = :stranded(Shortfall { needed: tank.way.turns, left: tank.left, hint: missed, light })
+    }
+  }
 }
 
 // This has a function to itself since it's the one thing that could panic, after 2^63 turns.
@@ -245,12 +268,12 @@ fn Game.talk(edit self, prompt: Prompt) -> Text {
   }
 
   var text = screen.reply(@notebook, lines)
-  if conclusions.any(conclusion => conclusion.fact == :cleared) {
-    @stage = :docked
-    text.add(ending.scene(@station, count_turn(@turns)))
-  }
-
+  is_cleared = conclusions.any(conclusion => conclusion.fact == :cleared)
+  if is_cleared { text.add(ending.scene(@station, count_turn(@turns))) }
   @turn()
+
+  // This comes after the turn, so that a ship that docks on its last unit isn't stranded.
+  if is_cleared { @stage = :docked }
   text
 }
 
@@ -293,6 +316,12 @@ fn Game.wait(edit self, until: Until) -> Text {
   turns = found else panic("a tumble has every light, and makes every bank the brightest")
   if turns == 0 { return "That's the light now.\n" }
 
-  for _ in 0..turns { @turn() }
-  "You drift for {turns.with_noun("turn", "turns")}.\n{@greeting()}"
+  var taken = 0
+  while taken < turns {
+    @turn()
+    taken += 1
+    if @stage is :stranded(_) { break }
+  }
+
+  "You drift for {taken.with_noun("turn", "turns")}.\n{@greeting()}"
 }

@@ -1,5 +1,6 @@
 // The words that aren't the station's: the opening, the help, and what a misread line gets.
 import ./command { Confusion }
+import ./fuel { Shortfall }
 import ./notebook { Notebook }
 import ./screen
 
@@ -41,6 +42,12 @@ pub const help = """
   """
 
 pub const farewell = "You back away. Behind you, the station goes on turning.\n"
+
+pub fn loss(shortfall: Shortfall, notebook: Notebook) -> Text {
+  "\nThe sums no longer work. Turns needed: {shortfall.needed}. Fuel left: {shortfall.left}.\n"
+    + "Before that turn, the hint was: {screen.advice(notebook, shortfall.light, shortfall.hint)}"
+    + farewell
+}
 
 pub fn explain(confusion: Confusion, notebook: Notebook) -> Text {
   proved require if confusion is :several_matches(facts) {

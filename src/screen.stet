@@ -1,6 +1,7 @@
 // Lays out the game as lines of plain text.
 import unicode/wrapping
 import ./facts { Fact, Topic }
+import ./fuel { Tank }
 import ./hint { Move }
 import ./mind { Memory }
 import ./notebook { Notebook }
@@ -25,8 +26,9 @@ pub fn lit_banks(light: Light) -> Text {
   "*{light.brightest.label}* {light.second.label} {light.third.label}"
 }
 
-pub fn status(light: Light) -> Text {
-  "-- Light {light.number()} of 8, {light.name}: {lit_banks(light)} --\n"
+pub fn status(light: Light, tank: Tank?) -> Text {
+  gauge = tank.map(reading => " Fuel {reading.left}, {reading.spare()} to spare --") else ""
+  "-- Light {light.number()} of 8, {light.name}: {lit_banks(light)} --{gauge}\n"
 }
 
 fn number(notebook: Notebook, fact: Fact) -> Int {

@@ -1,0 +1,84 @@
+import random
+import ./game { Game }
+import ./visits { aimless_line, best_play, played }
+
+test "every amount of fuel starts a game, with all but 14 to spare" {
+  fuel = each(14..=99)
+  expect Game.on_fuel(fuel)
+    .opening()
+    .ends_with(
+      "\n-- Light 1 of 8, courteous: *EYES* PROCEDURE HOME -- Fuel {fuel}, {fuel - 14} to spare --\n"
+    )
+}
+
+test "every turn burns one unit, and other lines burn nothing" {
+  var game = Game.on_fuel(24)
+  for (line, gauge) in [
+    ("notes", "24, 10"),
+    ("say -1", "24, 10"),
+    ("say 9", "24, 10"),
+    ("wait for 1", "24, 10"),
+    ("hello", "23, 10"),
+    ("Hello there, may I dock?", "22, 10"),
+    ("wait", "21, 9"),
+    ("sky", "21, 9"),
+    ("wait for 1", "16, 2"),
+  ] {
+    expect game.play(line).ends_with(" -- Fuel {gauge} to spare --\n")
+  }
+}
+
+test "a turn that leaves too little gets its reply, and then the sums" {
+  var game = played(Game.on_fuel(15), ["wait for 3", "ask me"])
+  expect game.play("ask storm").ends_with("""
+      so  [8] I killed them. (stored in GRIEF)
+    "They were in there, and I opened it. Keep away from me."
+
+    The sums no longer work. Turns needed: 12. Fuel left: 11.
+    Before that turn, the hint was: Try "ask crew".
+    You back away. Behind you, the station goes on turning.
+
+    """)
+  expect game.stage is :stranded(_)
+}
+
+test "a long wait stops at the turn that loses, and gives the hint from just before it" {
+  var game = Game.on_fuel(14)
+  expect game.play(each("wait for 6", "wait for procedure", "wait for 4")) == """
+    You drift for 3 turns.
+    "Whoever you are, speak softly. I'm saying their names."
+
+    The sums no longer work. Turns needed: 12. Fuel left: 11.
+    Before that turn, the hint was: Try "ask me".
+    You back away. Behind you, the station goes on turning.
+
+    """
+}
+
+test "the last unit is enough to dock" {
+  game = played(Game.on_fuel(14), best_play)
+  expect game.stage == :docked and game.tank?.left == 0
+}
+
+test "fuel changes nothing of the station, and ends the game just when no way fits" (
+  seed: u64,
+  fuel: Fuel,
+) {
+  set_time_limit(120s)
+  var game = Game.on_fuel(fuel), ordinary = Game(), rng = random.new(seed)
+  while game.stage == :holding {
+    line = aimless_line(edit rng, game)
+    (text, usual) = (game.play(line), ordinary.play(line))
+    expect game.station == ordinary.station and game.notebook == ordinary.notebook
+
+    left = fuel - ordinary.turns
+    needed = search.shortest_way(ordinary.station, ordinary.notebook).turns
+    expect (game.stage == :holding) == (needed <= left)
+    if needed <= left {
+      expect text == "{usual.trim_end()} Fuel {left}, {left - needed} to spare --\n"
+    } else {
+      sums = "The sums no longer work. Turns needed: {needed}. Fuel left: {left}."
+      expect text.starts_with("{usual.cut_text("-- Light").0}{sums}\n")
+    }
+  }
+}
