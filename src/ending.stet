@@ -1,6 +1,7 @@
 // The docking itself. The light chooses the station's welcome, and what it has worked out by then
 // chooses the last scene.
 import ./facts { Fact }
+import ./fuel { Tank }
 import ./screen
 import ./sky { Light }
 import ./station { Station }
@@ -17,6 +18,15 @@ pub fn scene(station: Station, turns: Int) -> Text {
   ]
 
   paragraphs.map(text => "\n{screen.paragraph(text)}").join("")
+}
+
+// The score for a visit on fuel, or else an invitation to one.
+pub fn postscript(tank: Tank?) -> Text {
+  match tank {
+    some(used) => "\nFuel left: {used.left}. Hints taken: {used.hints_taken}.\n"
+    none => "\nIt can be done in {fuel.fewest_turns} turns. "
+      + "For a harder visit, start again with --fuel 24.\n"
+  }
 }
 
 fn welcome(light: Light) -> Text { welcome_by(light.shines_on(:names), light.shines_on(:grief)) }

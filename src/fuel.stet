@@ -13,6 +13,7 @@ pub type Fuel = Int where fewest_turns <= it <= 99
 pub type Tank {
   pub readonly left: Int,
   pub readonly way: Way,  // the shortest way to dock from here
+  pub readonly hints_taken: Int = 0,
 }
 
 // How a game was lost. The hint is from just before the last turn, which was taken in this light.
@@ -31,3 +32,5 @@ pub fn Tank.burn(edit self, station: Station, notebook: Notebook) {
   @left -= 1
   @way = search.shortest_way(station, notebook)
 }
+
+pub fn Tank.count_hint(edit self) { @hints_taken += 1 }

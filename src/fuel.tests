@@ -82,3 +82,45 @@ test "fuel changes nothing of the station, and ends the game just when no way fi
     }
   }
 }
+
+test "the hints follow a shortest way, and the ending counts them" {
+  var game = Game.on_fuel(20)
+  expect game.play("hint").starts_with(`Try "wait for 3", and then "ask me".`)
+
+  game = played(game, best_play[..best_play.size - 1] + ["wait"])
+  expect game.play("hint").starts_with(`Try "wait for 8", and then "ask docking".`)
+
+  game = played(game, ["wait for 8", "ask docking"])
+  expect game.play("hint").starts_with(`Try "dock".`)
+  expect game.play("dock").ends_with("""
+    You docked in 17 turns, and it reached 9 of its 11 true conclusions.
+
+    Fuel left: 3. Hints taken: 3.
+
+    """)
+}
+
+test "a hint counts each time that it's typed, but not in a garbled line or a hail" {
+  expect played(Game.on_fuel(14), ["hint", "hint", "hint é", "hello hint"]).tank?.hints_taken == 2
+}
+
+test "however muddled the station is, the hints keep the spare and dock" (seed: u64, length: u8) {
+  set_time_limit(120s)
+  var game = Game.on_fuel(99), rng = random.new(seed)
+  for _ in 0..length {
+    next = played(game, [aimless_line(edit rng, game)])
+    if next.stage == :holding { game = next }
+  }
+
+  spare = game.tank?.spare()
+  while game.stage == :holding {
+    for at, part in game.play("hint").split('"').list() {
+      if at % 2 == 0 { continue }
+
+      expect game.stage == :holding and game.tank?.spare() == spare
+      _ = game.play(part)
+    }
+  }
+
+  expect game.stage == :docked and game.tank?.left == spare
+}

@@ -138,7 +138,8 @@ fn Game.closing(self) -> Text {
   match @stage {
     :holding => @status()
     :stranded(shortfall) => narration.loss(shortfall, @notebook)
-    :docked | :left => ""
+    :docked => ending.postscript(@tank)
+    :left => ""
   }
 }
 
@@ -173,7 +174,7 @@ fn Game.perform(edit self, action: Command) -> Text {
     :why(fact) => screen.why(@notebook, fact)
     :notes => screen.notes(@notebook, @station.light)
     :sky => screen.chart(@station.light, @turns)
-    :hint => screen.advice(@notebook, @station.light, hint.next_move(@station, @notebook))
+    :hint => @give_hint()
     :help => narration.help
     :blank => ""
     :quit => {
@@ -181,6 +182,12 @@ fn Game.perform(edit self, action: Command) -> Text {
       narration.farewell
     }
   }
+}
+
+fn Game.give_hint(edit self) -> Text {
+  if edit @tank is some(tank) { tank.count_hint() }
+  move = @tank?.way.first_move else hint.next_move(@station, @notebook)
+  screen.advice(@notebook, @station.light, move)
 }
 
 fn Game.turn(edit self) {

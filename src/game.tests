@@ -314,6 +314,7 @@ test "it can be won in any light that wakes PROCEDURE, each with its own welcome
   expect text.contains("You are cleared to dock.") and text.contains(welcome)
   expect text.ends_with(
     "You docked in {game.turns} turns, and it reached 9 of its 11 true conclusions.\n"
+      + "\nIt can be done in 14 turns. For a harder visit, start again with --fuel 24.\n"
   )
 }
 
