@@ -39,6 +39,11 @@ pub const help = """
   that bank does. To get a conclusion into another bank, repeat one of its
   premises while that bank is the brightest and the other premises are lit.
 
+  For a harder visit, start with --fuel N, from 14 to 99. Every turn then burns
+  one unit, even a wait. The status line shows your fuel, and how much of it the
+  shortest way to dock would leave to spare. If that falls below zero, you lose.
+  On fuel, a hint begins a shortest way, and your hints are counted.
+
   """
 
 pub const farewell = "You back away. Behind you, the station goes on turning.\n"
