@@ -29,6 +29,10 @@ pub spec fn Position.stands_for(self, station: Station, notebook: Notebook) -> B
     }
 }
 
+pub spec fn Position.drifted(self, turns: Int) -> Position {
+  Position { ..self, light: Light.all[(Int(@light) + turns).floor_mod(8)] }
+}
+
 const conclusions = Fact.all.filter(fact => fact.is_conclusion())
 const helpful_conclusions = conclusions.filter(fact => is_helpful(fact))
 const premise_sets = Fact.all.map(fact => FactSet.of(fact.premises()))

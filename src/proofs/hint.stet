@@ -3,14 +3,14 @@ part of hint
 
 // One way to win is open in every game: draw `grown` into GRIEF, and all the rest into PROCEDURE.
 // The planner may find a shorter way, but it always finds this one.
-spec fn sure_light(fact: Fact) -> Light {
+pub spec fn sure_light(fact: Fact) -> Light {
   if fact is :grown { :mourning } else { :wary }
 }
 
-spec fn sure_bank(fact: Fact) -> Bank { fact.origin() else sure_light(fact).brightest }
+pub spec fn sure_bank(fact: Fact) -> Bank { fact.origin() else sure_light(fact).brightest }
 
 // The premise to repeat, which is the one that's dark in that light, if any is.
-spec fn sure_premise(fact: Fact) -> Fact {
+pub spec fn sure_premise(fact: Fact) -> Fact {
   match fact {
     :missing => :roster
     :grown => :years
@@ -24,7 +24,7 @@ spec fn sure_premise(fact: Fact) -> Fact {
   }
 }
 
-proof fn sure_way_works(fact: Fact) {
+pub proof fn sure_way_works(fact: Fact) {
   require is_planned(fact) and fact.is_conclusion()
   claim fact.premises().has(sure_premise(fact))
   claim every premise in fact.premises() {

@@ -85,3 +85,124 @@ spec fn is_in_reach(awake: FactSet, notes: FactSet, fact: Fact) -> Bool {
         and every other in fact.premises() { other == premise or awake.contains(other) })
   }
 }
+
+// Whether this has all that's helpful in the other position, and no fear that the other lacks.
+pub spec fn Position.covers(self, other: Position) -> Bool {
+  opaque
+  @light == other.light
+    and (every fact: Fact {
+      if is_helpful(fact) and other.has_note(fact) { @has_note(fact) }
+    })
+    and (every fact: Fact, bank: Bank {
+      if is_helpful(fact) and other.holds(fact, bank) { @holds(fact, bank) }
+    })
+    and every fact: Fact, bank: Bank {
+      if fact.is_fear() and @holds(fact, bank) { other.holds(fact, bank) }
+    }
+}
+
+spec fn has_all_help(more: FactSet, less: FactSet) -> Bool {
+  every fact: Fact {
+    if is_helpful(fact) and less.contains(fact) { more.contains(fact) }
+  }
+}
+
+proof fn help_rests_on_help() {
+  claim every fact: Fact, premise: Fact {
+    if fact.premises().has(premise) { is_helpful(premise) }
+  }
+}
+
+pub proof fn covering_convinces(best: Position, real: Position) {
+  require best.covers(real) and real.is_convinced()
+  claim best.is_convinced()
+}
+
+pub proof fn covering_is_transitive(best: Position, middle: Position, real: Position) {
+  require best.covers(middle) and middle.covers(real)
+  claim best.covers(real)
+}
+
+pub proof fn waiting_keeps_cover(best: Position, real: Position) {
+  require best.covers(real)
+  claim best.after_waiting().covers(real.after_waiting())
+  claim best.after_everything().covers(real.after_waiting())
+}
+
+pub proof fn luck_keeps_cover(best: Position, real: Position, prompt: Prompt) {
+  require best.covers(real) and real.allows(prompt)
+  claim best.after_lucky(prompt).covers(real.after(prompt))
+
+  help_rests_on_help()
+  prove has_all_help(best.awake(), real.awake())
+  prove every fact: Fact {
+    if is_helpful(fact) and would_draw(real.awake(), prompt, fact) {
+      may_draw(best.awake(), prompt, fact)
+    }
+  }
+}
+
+// A note that only the real position has is of no help, so a wait does as well.
+pub proof fn waiting_covers_other_notes(best: Position, real: Position, prompt: Prompt) {
+  require best.covers(real) and real.allows(prompt) and not best.allows(prompt)
+  claim best.after_waiting().covers(real.after(prompt))
+
+  help_rests_on_help()
+  prove prompt is :repeat(said) and not is_helpful(said)
+  prove every fact: Fact { not would_draw(real.awake(), prompt, fact) }
+  prove every fact: Fact { not would_mention(real.awake(), prompt, fact) }
+  prove every fact: Fact { real.leads_to(real.after(prompt), fact, false, false) }
+  prove real.after_waiting().covers(real.after(prompt))
+  waiting_keeps_cover(best, real)
+  covering_is_transitive(best.after_waiting(), real.after_waiting(), real.after(prompt))
+}
+
+pub proof fn everything_covers_luck(position: Position, prompt: Prompt) {
+  require position.allows(prompt)
+  claim position.after_everything().covers(position.after_lucky(prompt))
+
+  prove every fact: Fact {
+    if may_draw(position.awake(), prompt, fact) {
+      is_in_reach(position.awake(), position.notes, fact)
+    }
+  }
+}
+
+pub proof fn everything_keeps_cover(best: Position, real: Position) {
+  require best.covers(real)
+  claim best.after_everything().covers(real.after_everything())
+
+  help_rests_on_help()
+  prove has_all_help(best.awake(), real.awake()) and has_all_help(best.notes, real.notes)
+  prove every fact: Fact {
+    if is_in_reach(real.awake(), real.notes, fact) { is_in_reach(best.awake(), best.notes, fact) }
+  }
+}
+
+pub spec fn Position.wakes(self, fact: Fact) -> Bool {
+  any bank: Bank { @light.shines_on(bank) and @holds(fact, bank) }
+}
+
+pub proof fn talking_loses_nothing(position: Position, prompt: Prompt) {
+  claim every fact: Fact {
+    if position.has_note(fact) { position.after(prompt).has_note(fact) }
+  }
+
+  claim every fact: Fact, bank: Bank {
+    if position.holds(fact, bank) { position.after(prompt).holds(fact, bank) }
+  }
+}
+
+pub proof fn asking_works(position: Position, fact: Fact) {
+  require position.wakes(fact)
+  claim position.after(:ask(fact.topic)).has_note(fact)
+}
+
+pub proof fn repeating_works(position: Position, said: Fact, fact: Fact) {
+  require not fact.is_fear() and fact != :cleared and fact.premises().has(said)
+  require every premise in fact.premises() { premise == said or position.wakes(premise) }
+  claim position.after(:repeat(said)).has_note(fact)
+  claim position.after(:repeat(said)).holds(fact, position.light.brightest)
+
+  prove would_draw(position.awake(), :repeat(said), fact)
+}

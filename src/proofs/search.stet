@@ -1,0 +1,102 @@
+// Why the search always ends. The sure way in proofs/hint.stet is open from every position, and
+// takes at most one tumble for each fact.
+part of search
+
+spec fn sure_turns(settled: Int) -> Int { 8 * (Fact.all.size + 1 - settled) }
+
+// The first memories are in place, and so are this many facts of the sure way, with their notes.
+spec fn has_settled(start: Position, count: Int) -> Bool {
+  every fact: Fact {
+    if Int(fact) < count and hint.is_planned(fact) {
+      start.has_note(fact) and start.holds(fact, hint.sure_bank(fact))
+    } else {
+      fact.is_conclusion() or start.holds(fact, hint.sure_bank(fact))
+    }
+  }
+}
+
+proof fn some_way_docks(start: Position, settled: Int) {
+  require 0 <= settled <= Fact.all.size and has_settled(start, settled)
+  decreases Fact.all.size - settled
+  claim can_dock_within(start, sure_turns(settled))
+
+  if settled == Fact.all.size {
+    waits = waits_for(:wary, start)
+    prove convinces(start.drifted(waits), 0)
+    waiting_first(start, waits, 1)
+  } else if not hint.is_planned(Fact.all[settled]) {
+    some_way_docks(start, settled + 1)
+  } else {
+    move = sure_move(Fact.all[settled])
+    waits = waits_for(move.light, start)
+    there = start.drifted(waits)
+    sure_move_settles(there, Fact.all[settled])
+    some_way_docks(there.after(move.prompt), settled + 1)
+    talking_first(there, move.prompt, sure_turns(settled + 1))
+    waiting_first(start, waits, sure_turns(settled + 1) + 1)
+  }
+}
+
+spec fn waits_for(light: Light, start: Position) -> Int {
+  claim 0 <= result < 8 and start.drifted(result).light == light
+
+  (Int(light) - Int(start.light)).floor_mod(8)
+}
+
+// Lights 3 and 6 have no bank in common, so one of them wakes any first memory.
+spec fn sure_move(fact: Fact) -> Move {
+  opaque
+  if fact.origin() is some(bank) {
+    Move { light: if Light.wary.shines_on(bank) { :wary } else { :fond }, prompt: :ask(fact.topic) }
+  } else {
+    Move { light: hint.sure_light(fact), prompt: :repeat(hint.sure_premise(fact)) }
+  }
+}
+
+proof fn sure_move_settles(start: Position, fact: Fact) {
+  require hint.is_planned(fact) and has_settled(start, Int(fact))
+  require start.light == sure_move(fact).light
+  claim start.allows(sure_move(fact).prompt)
+  claim has_settled(start.after(sure_move(fact).prompt), Int(fact) + 1)
+
+  position.talking_loses_nothing(start, sure_move(fact).prompt)
+  if fact.is_conclusion() {
+    hint.sure_way_works(fact)
+    prove every premise in fact.premises() {
+      start.has_note(premise) and start.holds(premise, hint.sure_bank(premise))
+    }
+
+    position.repeating_works(start, hint.sure_premise(fact), fact)
+  } else {
+    prove start.light.shines_on(hint.sure_bank(fact)) and start.holds(fact, hint.sure_bank(fact))
+    position.asking_works(start, fact)
+  }
+}
+
+proof fn talking_first(start: Position, prompt: Prompt, turns: Int) {
+  require start.allows(prompt) and can_dock_within(start.after(prompt), turns)
+  claim can_dock_within(start, turns + 1)
+
+  prove every earlier in 0..turns {
+    if convinces(start.after(prompt), earlier) { convinces(start, earlier + 1) }
+  }
+}
+
+proof fn waiting_first(start: Position, waits: Int, turns: Int) {
+  require waits >= 0 and can_dock_within(start.drifted(waits), turns)
+  decreases waits
+  claim can_dock_within(start, waits + turns)
+
+  if waits > 0 {
+    prove start.drifted(waits - 1).after_waiting() == start.drifted(waits)
+    prove every earlier in 0..turns {
+      if convinces(start.drifted(waits), earlier) {
+        convinces(start.drifted(waits - 1), earlier + 1)
+      }
+    }
+
+    waiting_first(start, waits - 1, turns + 1)
+  } else {
+    prove start.drifted(0) == start
+  }
+}
