@@ -129,9 +129,9 @@ pub fn Position.after(self, prompt: Prompt) -> Position {
     if is_drawn { drawn = drawn.plus(fact) }
 
     // An unfinished argument quotes its lit premises too.
-    if is_drawn or (prompt is not :ask(_) and not fact.is_fear()) {
-      mentioned = mentioned.union(premises_of(fact))
-    }
+    is_unfinished =
+      prompt is not :ask(_) and not fact.is_fear() and not awake.has_all(premises_of(fact))
+    if is_drawn or is_unfinished { mentioned = mentioned.union(premises_of(fact)) }
   }
 
   @after_learning(drawn, mentioned)

@@ -60,11 +60,17 @@ spec fn would_draw(awake: FactSet, prompt: Prompt, fact: Fact) -> Bool {
     and every other in fact.contradictions() { not awake.contains(other) }
 }
 
+spec fn would_wonder(awake: FactSet, prompt: Prompt, fact: Fact) -> Bool {
+  prompt is not :ask(_)
+    and not fact.is_fear()
+    and any premise in fact.premises() { not awake.contains(premise) }
+}
+
 spec fn would_cite(awake: FactSet, prompt: Prompt, fact: Fact, premise: Fact) -> Bool {
   opaque
   fact.premises().has(premise)
     and would_bring_up(prompt, fact)
-    and (would_draw(awake, prompt, fact) or (prompt is not :ask(_) and not fact.is_fear()))
+    and (would_draw(awake, prompt, fact) or would_wonder(awake, prompt, fact))
 }
 
 spec fn would_mention(awake: FactSet, prompt: Prompt, fact: Fact) -> Bool {
