@@ -18,7 +18,7 @@ pub fn Mind.find(self, fact: Fact) -> Memory? {
 
 // One copy of each lit fact on this topic, in the story's order.
 pub fn Mind.recall(self, topic: Topic) -> List<Memory> {
-  claim every memory in result { @memories.has(memory) }
+  claim every memory in result { @memories.has(memory) and memory.fact.topic == topic }
   claim every memory in @memories {
     if memory.fact.topic == topic {
       any lit in result { lit.fact == memory.fact }

@@ -2,11 +2,11 @@
 //
 // This has the rules of reason.stet and voice.stet over again, without the words or the lists, so
 // that a search can afford them. A change to those rules has to be made here too.
-part proofs/position
+part proofs/matching, proofs/position
 
 import ./fact_set { FactSet }
 import ./facts { Fact, Topic }
-import ./mind { Memory }
+import ./mind { Memory, Mind }
 import ./notebook { Notebook }
 import ./reason { Prompt }
 import ./sky { Bank, Light }

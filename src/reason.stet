@@ -37,6 +37,11 @@ fn premises_in_mind(mind: Mind, prompt: Prompt, fact: Fact) -> List<Premise> {
     result.map(premise => premise.fact) == fact.premises()
   }
 
+  claim every other: Fact {
+    (any premise in result { premise.fact == other })
+      == (fact.premises().has(other) and has_in_mind(mind, prompt, other))
+  }
+
   fact.premises().filter_map(premise => {
     source_of(mind, prompt, premise).map(source => Premise { fact: premise, source })
   })
@@ -187,6 +192,30 @@ pub proof fn draws_no_contradiction(mind: Mind, prompt: Prompt) {
   }
 }
 
+pub spec fn is_unfinished(mind: Mind, prompt: Prompt, fact: Fact) -> Bool {
+  is_begun = match prompt {
+    :ask(_) => false
+    :repeat(said) => fact != :cleared and not fact.is_fear() and fact.premises().has(said)
+    :dock => fact == :cleared
+  }
+
+  is_begun
+    and not is_lit(mind, fact)
+    and any premise in fact.premises() { prompt != :repeat(premise) and not is_lit(mind, premise) }
+}
+
+// Whether this is in mind as a premise of an argument that it can't finish.
+pub spec fn is_pondered(mind: Mind, prompt: Prompt, premise: Fact) -> Bool {
+  opaque
+  (prompt == :repeat(premise) or is_lit(mind, premise)) and any fact: Fact {
+    is_unfinished(mind, prompt, fact) and fact.premises().has(premise)
+  }
+}
+
+pub spec fn Hunch.has(self, fact: Fact) -> Bool {
+  any premise in @known { premise.fact == fact }
+}
+
 // The sound arguments that this prompt begins but can't finish. They tell the player what to look
 // for. A question has none, since it offers no premise.
 pub fn hunches(mind: Mind, prompt: Prompt) -> List<Hunch> {
@@ -194,13 +223,33 @@ pub fn hunches(mind: Mind, prompt: Prompt) -> List<Hunch> {
     every premise in hunch.known { is_true_to_source(mind, prompt, premise) }
   }
 
-  if prompt is :ask(_) { return [] }
+  claim every fact: Fact {
+    (any hunch in result { hunch.has(fact) }) == is_pondered(mind, prompt, fact)
+  }
 
-  Fact.all
-    .filter(fact => brings_up(prompt, fact) and not fact.is_fear() and not mind.knows(fact))
-    .map(fact => Hunch {
-      known: premises_in_mind(mind, prompt, fact),
-      lacking: fact.premises().filter(premise => not has_in_mind(mind, prompt, premise)),
-    })
-    .filter(hunch => not hunch.lacking.is_empty())
+  facts = Fact.all.filter(fact => is_stuck_on(mind, prompt, fact))
+  prove every fact: Fact { facts.has(fact) == is_unfinished(mind, prompt, fact) }
+  found = facts.map(fact => Hunch {
+    known: premises_in_mind(mind, prompt, fact),
+    lacking: fact.premises().filter(premise => not has_in_mind(mind, prompt, premise)),
+  })
+
+  prove every at, fact in facts {
+    every premise: Fact {
+      found[at].has(premise)
+        == (fact.premises().has(premise) and (prompt == :repeat(premise) or is_lit(mind, premise)))
+    }
+  }
+
+  found
+}
+
+fn is_stuck_on(mind: Mind, prompt: Prompt, fact: Fact) -> Bool {
+  claim result == is_unfinished(mind, prompt, fact)
+
+  prompt is not :ask(_)
+    and brings_up(prompt, fact)
+    and not fact.is_fear()
+    and not mind.knows(fact)
+    and fact.premises().any(premise => not has_in_mind(mind, prompt, premise))
 }

@@ -34,6 +34,26 @@ pub spec fn is_from_mind(line: Line, mind: Mind, prompt: Prompt) -> Bool {
   }
 }
 
+// Whether the prompt calls for any first memory or premise that the line quotes.
+pub spec fn is_to_the_point(line: Line, mind: Mind, prompt: Prompt) -> Bool {
+  match line {
+    :recalled(memory) => memory.fact.is_conclusion() or prompt == :ask(memory.fact.topic)
+    :premise(premise) => reason.is_pondered(mind, prompt, premise.fact)
+    :concluded(_) | :speech(_) | :lacking(_) => true
+  }
+}
+
+pub spec fn cites(lines: [Line], fact: Fact) -> Bool {
+  any line in lines { line is :premise(premise) and premise.fact == fact }
+}
+
+// Whether the lines give all that it has of the arguments that it can't finish.
+pub spec fn ponders_all(lines: [Line], mind: Mind, prompt: Prompt) -> Bool {
+  every fact: Fact {
+    if reason.is_pondered(mind, prompt, fact) { cites(lines, fact) }
+  }
+}
+
 // Whether the line states this conclusion or one of its premises.
 pub spec fn is_from_argument(line: Line, mind: Mind, conclusion: Conclusion) -> Bool {
   line == :concluded(Memory { fact: conclusion.fact, bank: mind.light.brightest })
@@ -85,15 +105,20 @@ pub fn greeting(mind: Mind) -> Line {
 
 // The mind is the one that heard the prompt, from before the conclusions were stored.
 pub fn reply(mind: Mind, prompt: Prompt, conclusions: [Conclusion]) -> List<Line> {
-  // It quotes only what's in mind, and the arguments that it's given.
+  // It quotes only what's in mind and to the point, and the arguments that it's given.
   claim every line in result {
-    is_from_mind(line, mind, prompt)
+    (is_from_mind(line, mind, prompt) and is_to_the_point(line, mind, prompt))
       or any conclusion in conclusions { is_from_argument(line, mind, conclusion) }
   }
 
   // It states each conclusion and all its premises, and answers a question with all that's lit.
   claim every conclusion in conclusions { states(result, mind, conclusion) }
   claim if prompt is :ask(topic) { recalls_all(result, mind, topic) }
+
+  // It says what it has of each unfinished argument, unless it doesn't know how docking is done.
+  claim if prompt is not :dock or (conclusions.is_empty() and reason.is_lit(mind, :rule)) {
+    ponders_all(result, mind, prompt)
+  }
 
   // A refusal to dock names the fears that are in the way, and no others.
   claim if prompt is :dock and conclusions.is_empty() { blames_open_fears(result, mind) }
@@ -133,6 +158,7 @@ fn argue(mind: Mind, conclusion: Conclusion) -> List<Line> {
 fn answer(mind: Mind, topic: Topic, drawn: [Line]) -> List<Line> {
   claim every line in result { drawn.has(line) or is_from_mind(line, mind, :ask(topic)) }
   claim every line in drawn { result.has(line) }
+  claim every line in result { drawn.has(line) or is_to_the_point(line, mind, :ask(topic)) }
   claim recalls_all(result, mind, topic)
 
   style = manner.of(mind.light)
@@ -186,13 +212,23 @@ fn account(mind: Mind) -> Text {
 
 fn consider(mind: Mind, said: Fact, drawn: [Line]) -> List<Line> {
   claim every line in result { drawn.has(line) or is_from_mind(line, mind, :repeat(said)) }
+  claim every line in result {
+    drawn.has(line) or is_to_the_point(line, mind, :repeat(said))
+  }
+
   claim every line in drawn { result.has(line) }
+  claim ponders_all(result, mind, :repeat(said))
 
   style = manner.of(mind.light)
   if said.answer() is some(comfort) { return drawn + face_fear(mind, comfort) }
 
   var lines = copy drawn
-  for at, hunch in reason.hunches(mind, :repeat(said)) {
+  hunches = reason.hunches(mind, :repeat(said))
+  for at, hunch in hunches {
+    invariant every fact: Fact {
+      if any done in hunches[..at] { done.has(fact) } { cites(lines, fact) }
+    }
+
     lines.push(:speech(if at == 0 { style.puzzled } else { "And another thing." }))
     lines.append(sketch(hunch))
   }
@@ -215,11 +251,18 @@ fn face_fear(mind: Mind, comfort: Fact) -> List<Line> {
 }
 
 fn sketch(hunch: Hunch) -> List<Line> {
+  claim every fact: Fact { cites(result, fact) == hunch.has(fact) }
+  claim every line in result {
+    line is :lacking(_) or (line is :premise(premise) and hunch.known.has(premise))
+  }
+
   hunch.known.map(premise => Line.premise(premise)) + hunch.lacking.map(fact => Line.lacking(fact))
 }
 
 fn refuse(mind: Mind) -> List<Line> {
   claim every line in result { is_from_mind(line, mind, :dock) }
+  claim every line in result { is_to_the_point(line, mind, :dock) }
+  claim if reason.is_lit(mind, :rule) { ponders_all(result, mind, :dock) }
   claim blames_open_fears(result, mind)
 
   var lines: List<Line> = [:speech(manner.of(mind.light).refusal)]
@@ -227,7 +270,12 @@ fn refuse(mind: Mind) -> List<Line> {
   // Without the rule, it can't even say what the conditions are.
   if not mind.knows(:rule) { return lines + [:lacking(:rule)] }
 
-  for hunch in reason.hunches(mind, :dock) {
+  hunches = reason.hunches(mind, :dock)
+  for at, hunch in hunches {
+    invariant every fact: Fact {
+      if any done in hunches[..at] { done.has(fact) } { cites(lines, fact) }
+    }
+
     invariant every line in lines { line is not :recalled(_) }
 
     lines.append(sketch(hunch))
@@ -237,6 +285,7 @@ fn refuse(mind: Mind) -> List<Line> {
   prove every fact: Fact { fears.has(fact) == is_open_fear(mind, fact) }
   for at, fear in Fact.all {
     invariant every fact: Fact { recalls(lines, fact) == (Int(fact) < at and fears.has(fact)) }
+    invariant ponders_all(lines, mind, :dock)
 
     if fears.has(fear) and mind.find(fear) is some(memory) and fear.answer() is some(comfort) {
       lines.append([
