@@ -21,9 +21,9 @@ pub fn scene(station: Station, turns: Int) -> Text {
 }
 
 // The score for a visit on fuel, or else an invitation to one.
-pub fn postscript(tank: Tank?) -> Text {
+pub fn postscript(tank: Tank?, hints_taken: Int) -> Text {
   match tank {
-    some(used) => "\nFuel left: {used.left}. Hints taken: {used.hints_taken}.\n"
+    some(used) => "\nFuel left: {used.left}. Hints taken: {hints_taken}.\n"
     none => "\nIt can be done in {fuel.fewest_turns} turns. "
       + "For a harder visit, start again with --fuel 24.\n"
   }

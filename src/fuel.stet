@@ -13,8 +13,8 @@ pub type Fuel = Int where fewest_turns <= it <= 99
 pub type Tank {
   pub readonly left: Int,
   pub readonly way: Way,  // the shortest way to dock from here
-  pub readonly hints_taken: Int = 0,
 }
+  claim @left >= 0 and @way.turns >= 1
 
 // How a game was lost. The hint is from just before the last turn, which was taken in this light.
 pub data Shortfall { needed: Int, left: Int, hint: Move, light: Light }
@@ -29,8 +29,8 @@ pub fn Tank.spare(self) -> Int { @left - @way.turns }
 
 // Pays for a turn that has left the station and the notes like this.
 pub fn Tank.burn(edit self, station: Station, notebook: Notebook) {
+  proved require @left > 0
+
   @left -= 1
   @way = search.shortest_way(station, notebook)
 }
-
-pub fn Tank.count_hint(edit self) { @hints_taken += 1 }

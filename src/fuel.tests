@@ -101,7 +101,7 @@ test "the hints follow a shortest way, and the ending counts them" {
 }
 
 test "a hint counts each time that it's typed, but not in a garbled line or a hail" {
-  expect played(Game.on_fuel(14), ["hint", "hint", "hint é", "hello hint"]).tank?.hints_taken == 2
+  expect played(Game.on_fuel(14), ["hint", "hint", "hint é", "hello hint"]).hints_taken == 2
 }
 
 test "however muddled the station is, the hints keep the spare and dock" (seed: u64, length: u8) {

@@ -1,5 +1,5 @@
 // One visit to the station: takes the player's lines, and returns the text to print.
-part proofs/game, proofs/winning
+part proofs/game, proofs/winning, proofs/winning_on_fuel
 
 import ./command { Command, Until }
 import ./ending
@@ -9,8 +9,10 @@ import ./hint
 import ./mind { Memory }
 import ./narration
 import ./notebook { Notebook }
+import ./position { Position }
 import ./reason { Prompt }
 import ./screen
+import ./search
 import ./sky { Bank, Light }
 import ./station { Station }
 import ./voice { Line }
@@ -23,7 +25,8 @@ pub type Game {
   pub readonly notebook: Notebook,
   pub readonly turns: Int = 0,
   pub readonly stage: Stage = :holding,
-  pub readonly tank: Tank? = none,  // the ordinary game has none
+  pub readonly tank: Tank? = none,    // the ordinary game has none
+  pub readonly hints_taken: Int = 0,  // counted only on fuel
 }
   // The light depends on nothing but the number of turns, and repeats every eight.
   claim @turns >= 0 and @station.light.number() == @turns % 8 + 1
@@ -36,10 +39,26 @@ pub type Game {
   claim every memory in @station.memories {
     memory.fact.origin() is not none or @notebook.has(memory.fact)
   }
+  // A game goes on only with fuel to spare, and can't be lost without a tank.
+  claim if @stage == :holding { not @is_short_of_fuel() }
+  claim if @stage is :stranded(shortfall) {
+    @is_short_of_fuel() and shortfall.hint.is_allowed_by(@notebook)
+  }
+  claim if @tank is some(tank) { tank.way.first_move.is_allowed_by(@notebook) }
+
+spec fn Game.is_short_of_fuel(self) -> Bool { @tank is some(tank) and tank.left < tank.way.turns }
+
+spec fn Game.position(self) -> Position { Position(@station, @notebook) }
+
+pub spec fn Game.has_true_gauge(self) -> Bool {
+  @tank is some(tank) and tank.way.is_best_from(@position())
+}
 
 pub fn Game.new() -> Game { Game { station: Station(), notebook: Notebook() } }
 
 pub fn Game.on_fuel(amount: Fuel) -> Game {
+  claim result.stage == :holding and result.has_true_gauge() and result.tank?.left == amount
+
   start = Game()
   Game { ..start, tank: Tank(amount, start.station, start.notebook) }
 }
@@ -57,6 +76,24 @@ spec fn takes(action: Command, start: Light, turns: Int) -> Bool {
       and every sooner in 0..turns { light_after(start, sooner).brightest != bank }
     :why(_) | :notes | :sky | :hint | :help | :quit | :blank => turns == 0
   }
+}
+
+// Whether the command took its turns, or else was a wait that the loss of the game cut short.
+spec fn keeps_time(action: Command, before: Game, after: Game) -> Bool {
+  turns = after.turns - before.turns
+  takes(action, before.station.light, turns)
+    or (after.stage is :stranded(_)
+      and turns > 0
+      and any planned in turns..8 { takes(action, before.station.light, planned) })
+}
+
+// While a game on fuel goes on, each turn burns one unit, and the gauge stays true.
+spec fn burns_fuel(before: Game, after: Game) -> Bool {
+  had = before.tank else return after.tank is none
+  tank = after.tank else return false
+  before.stage != :holding
+    or (tank.left == had.left - (after.turns - before.turns)
+      and (after.has_true_gauge() or not before.has_true_gauge()))
 }
 
 spec fn light_after(start: Light, turns: Int) -> Light {
@@ -86,14 +123,47 @@ spec fn takes_notes(prompt: Prompt, before: Game, after: Notebook) -> Bool {
   }
 }
 
+spec fn takes_just_the_notes(
+  prompt: Prompt,
+  station: Station,
+  before: Notebook,
+  after: Notebook,
+) -> Bool {
+  opaque
+  every fact: Fact {
+    after.has(fact) == (before.has(fact) or position.should_note(station.mind(), prompt, fact))
+  }
+}
+
 spec fn stage_after(action: Command, station: Station, stage: Stage) -> Stage {
   if action == :talk(:dock) and station.is_convinced() { return :docked }
   if action is :quit { :left } else { stage }
 }
 
+// Whether the game is at this stage, except that it's lost if it would go on with too little fuel.
+spec fn Game.has_come_to(self, stage: Stage) -> Bool {
+  if stage == :holding and @tank is some(tank) and tank.left < tank.way.turns {
+    @stage is :stranded(shortfall)
+      and shortfall.needed == tank.way.turns
+      and shortfall.left == tank.left
+  } else {
+    @stage == stage
+  }
+}
+
+// Whether the command did to the game's position just what the search takes it to do.
+spec fn moves_as_searched(action: Command, before: Game, after: Game) -> Bool {
+  after.position()
+    == if action is :talk(prompt) {
+      before.position().after(prompt)
+    } else {
+      before.position().drifted(after.turns - before.turns)
+    }
+}
+
 pub fn Game.play(edit self, line: Str) -> Text {
   // Every line gets a reply.
-  claim never panics except [count_turn]
+  claim never panics except [count_one]
   claim terminates
 
   // No line of any kind docks the ship unless the station was convinced when it was typed.
@@ -111,9 +181,10 @@ pub fn Game.play(edit self, line: Str) -> Text {
   // A line that's understood takes its command's turns, and teaches just what the rules call for.
   // It docks if it asks to while the station is convinced. Any other line changes nothing at all.
   claim if command.parse(line, old @notebook) returns action {
-    takes(action, (old @station).light, @turns - old @turns)
+    keeps_time(action, old self, self)
+      and moves_as_searched(action, old self, self)
       and learns(action, old @station, @station)
-      and @stage == stage_after(action, old @station, old @stage)
+      and @has_come_to(stage_after(action, old @station, old @stage))
       and if action is :talk(prompt) {
         takes_notes(prompt, old self, @notebook)
       } else {
@@ -121,6 +192,15 @@ pub fn Game.play(edit self, line: Str) -> Text {
       }
   } else {
     self == old self
+  }
+
+  claim burns_fuel(old self, self)
+
+  // The pilot is never left playing a game that can't be won, nor turned away from one that can.
+  claim if old @stage == :holding
+      and (old self).has_true_gauge()
+      and @stage is :holding | :stranded(_) {
+    @tank is some(tank) and (@stage == :holding) == search.can_dock_within(@position(), tank.left)
   }
 
   // A garbled line is never one that's understood.
@@ -138,7 +218,7 @@ fn Game.closing(self) -> Text {
   match @stage {
     :holding => @status()
     :stranded(shortfall) => narration.loss(shortfall, @notebook)
-    :docked => ending.postscript(@tank)
+    :docked => ending.postscript(@tank, @hints_taken)
     :left => ""
   }
 }
@@ -150,9 +230,11 @@ fn Game.greeting(self) -> Text { screen.reply(@notebook, [voice.greeting(@statio
 fn Game.perform(edit self, action: Command) -> Text {
   proved require if action is :talk(:repeat(fact)) | :why(fact) { @notebook.has(fact) }
   claim @station.has_grown_from(old @station)
-  claim takes(action, (old @station).light, @turns - old @turns)
+  claim keeps_time(action, old self, self)
+  claim burns_fuel(old self, self)
+  claim moves_as_searched(action, old self, self)
   claim learns(action, old @station, @station)
-  claim @stage == stage_after(action, old @station, old @stage)
+  claim @has_come_to(stage_after(action, old @station, old @stage))
   claim if action is :talk(prompt) {
     takes_notes(prompt, old self, @notebook)
   } else {
@@ -160,15 +242,15 @@ fn Game.perform(edit self, action: Command) -> Text {
   }
 
   claim @notebook.keeps_numbers_of(old @notebook)
-  claim never panics except [count_turn]
+  claim never panics except [count_one]
   claim terminates
 
-  match action {
+  text = match action {
     :talk(prompt) => @talk(prompt)
     :hello => {
-      text = @greeting()
+      greeting = @greeting()
       @turn()
-      text
+      greeting
     }
     :wait(until) => @wait(until)
     :why(fact) => screen.why(@notebook, fact)
@@ -182,20 +264,30 @@ fn Game.perform(edit self, action: Command) -> Text {
       narration.farewell
     }
   }
+
+  proof position_keeps_step(action, old self, self)
+  text
 }
 
 fn Game.give_hint(edit self) -> Text {
-  if edit @tank is some(tank) { tank.count_hint() }
+  claim self == Game { ..old self, hints_taken: @hints_taken }
+
+  if @tank is not none { @hints_taken = count_one(@hints_taken) }
   move = @tank?.way.first_move else hint.next_move(@station, @notebook)
   screen.advice(@notebook, @station.light, move)
 }
 
 fn Game.turn(edit self) {
   claim @turns == old @turns + 1
+  claim @station.light == (old @station).light.next()
+  claim @station.memories == (old @station).memories and @notebook == old @notebook
+  claim @has_come_to(old @stage)
+  claim burns_fuel(old self, self)
+  claim if old @stage == :holding and @tank is not none { @has_true_gauge() }
 
   light = @station.light
   @station.turn()
-  @turns = count_turn(@turns)
+  @turns = count_one(@turns)
   if @stage == :holding and edit @tank is some(tank) {
     missed = tank.way.first_move
     tank.burn(@station, @notebook)
@@ -205,14 +297,15 @@ fn Game.turn(edit self) {
   }
 }
 
-// This has a function to itself since it's the one thing that could panic, after 2^63 turns.
-fn count_turn(turns: Int) -> Int { turns + 1 }
+// This has a function to itself since it's all that could panic, after 2^63 turns or hints.
+fn count_one(count: Int) -> Int { count + 1 }
 
 fn Game.talk(edit self, prompt: Prompt) -> Text {
   // The only statements that the station ever hears repeated are those in the notes.
   proved require if prompt is :repeat(fact) { @notebook.has(fact) }
-  claim @stage
-    == if prompt is :dock and (old @station).is_convinced() { :docked } else { old @stage }
+  claim @has_come_to(stage_after(:talk(prompt), old @station, old @stage))
+  claim burns_fuel(old self, self)
+  claim takes_just_the_notes(prompt, old @station, old @notebook, @notebook)
   claim @turns == old @turns + 1
   claim @station.has_grown_from(old @station)
   claim learns(:talk(prompt), old @station, @station)
@@ -253,6 +346,10 @@ fn Game.talk(edit self, prompt: Prompt) -> Text {
   }
 
   note_down(edit @notebook, lines)
+  prove takes_just_the_notes(prompt, old @station, old @notebook, @notebook) by {
+    reply_quotes_what_it_should(awake, prompt, conclusions, lines)
+    quotes_become_notes(old self, prompt, lines, @notebook)
+  }
 
   // The reply has each new conclusion and its premises, so the notes do too.
   prove every conclusion in conclusions { @notebook.has(conclusion.fact) }
@@ -276,7 +373,7 @@ fn Game.talk(edit self, prompt: Prompt) -> Text {
 
   var text = screen.reply(@notebook, lines)
   is_cleared = conclusions.any(conclusion => conclusion.fact == :cleared)
-  if is_cleared { text.add(ending.scene(@station, count_turn(@turns))) }
+  if is_cleared { text.add(ending.scene(@station, count_one(@turns))) }
   @turn()
 
   // This comes after the turn, so that a ship that docks on its last unit isn't stranded.
@@ -309,9 +406,10 @@ spec fn quotes(lines: [Line], fact: Fact) -> Bool {
 }
 
 fn Game.wait(edit self, until: Until) -> Text {
-  claim takes(:wait(until), (old @station).light, @turns - old @turns)
+  claim keeps_time(:wait(until), old self, self)
+  claim burns_fuel(old self, self)
   claim @station.memories == (old @station).memories
-  claim @notebook == old @notebook and @stage == old @stage
+  claim @notebook == old @notebook and @has_come_to(old @stage)
 
   ahead = @station.light.onward()
   found = match until {
@@ -323,8 +421,12 @@ fn Game.wait(edit self, until: Until) -> Text {
   turns = found else panic("a tumble has every light, and makes every bank the brightest")
   if turns == 0 { return "That's the light now.\n" }
 
+  prove takes(:wait(until), @station.light, turns) and turns < 8
   var taken = 0
   while taken < turns {
+    invariant 0 <= taken <= turns and @turns == old @turns + taken and @stage == old @stage
+    invariant burns_fuel(old self, self)
+
     @turn()
     taken += 1
     if @stage is :stranded(_) { break }

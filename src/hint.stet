@@ -13,6 +13,10 @@ import ./station { Station }
 
 pub data Move { light: Light, prompt: Prompt }
 
+pub spec fn Move.is_allowed_by(self, notebook: Notebook) -> Bool {
+  if @prompt is :repeat(fact) { notebook.has(fact) } else { true }
+}
+
 // Whether the move can be made, and would add a note, store a conclusion or dock.
 pub spec fn is_useful(move: Move, station: Station, notebook: Notebook) -> Bool {
   opaque

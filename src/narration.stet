@@ -49,6 +49,8 @@ pub const help = """
 pub const farewell = "You back away. Behind you, the station goes on turning.\n"
 
 pub fn loss(shortfall: Shortfall, notebook: Notebook) -> Text {
+  proved require shortfall.hint.is_allowed_by(notebook)
+
   "\nThe sums no longer work. Turns needed: {shortfall.needed}. Fuel left: {shortfall.left}.\n"
     + "Before that turn, the hint was: {screen.advice(notebook, shortfall.light, shortfall.hint)}"
     + farewell

@@ -54,6 +54,8 @@ fn facts_on(topic: Topic) -> FactSet {
 }
 
 pub fn Position.new(station: Station, notebook: Notebook) -> Position {
+  claim never panics
+  claim terminates
   claim result.stands_for(station, notebook)
 
   var banks = [FactSet(); 6]

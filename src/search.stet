@@ -52,7 +52,7 @@ pub fn shortest_way(station: Station, notebook: Notebook) -> Way {
   claim terminates
   claim result.is_best_from(Position(station, notebook))
   claim result.turns >= 1
-  claim if result.first_move.prompt is :repeat(fact) { notebook.has(fact) }
+  claim result.first_move.is_allowed_by(notebook)
 
   start = Position(station, notebook)
   proof some_way_docks(start, 0)

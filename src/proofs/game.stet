@@ -14,3 +14,125 @@ proof fn notes_are_complete(notebook: Notebook, station: Station) {
     notebook.lists(Memory { fact: note.fact, bank: note.banks[0] })
   }
 }
+
+// This leaves out the facts that must be in the notes already.
+spec fn quotes_what_it_should(lines: [Line], awake: mind.Mind, prompt: Prompt) -> Bool {
+  opaque
+  every fact: Fact {
+    prompt == :repeat(fact)
+      or (fact.is_conclusion() and reason.is_lit(awake, fact))
+      or quotes(lines, fact) == position.should_note(awake, prompt, fact)
+  }
+}
+
+// From what Station.hear and voice.reply claim, this works out just which facts a reply quotes.
+proof fn reply_quotes_what_it_should(
+  awake: mind.Mind,
+  prompt: Prompt,
+  conclusions: [reason.Conclusion],
+  lines: [Line],
+) {
+  require every fact: Fact {
+    conclusions.any(drawn => drawn.fact == fact) == reason.should_draw(awake, prompt, fact)
+  }
+
+  require every drawn in conclusions {
+    drawn.premises.map(premise => premise.fact) == drawn.fact.premises()
+      and voice.states(lines, awake, drawn)
+      and every premise in drawn.premises { reason.is_true_to_source(awake, prompt, premise) }
+  }
+
+  require every line in lines {
+    (voice.is_from_mind(line, awake, prompt) and voice.is_to_the_point(line, awake, prompt))
+      or any drawn in conclusions { voice.is_from_argument(line, awake, drawn) }
+  }
+
+  require if prompt is :ask(topic) { voice.recalls_all(lines, awake, topic) }
+  require if prompt is not :dock or (conclusions.is_empty() and reason.is_lit(awake, :rule)) {
+    voice.ponders_all(lines, awake, prompt)
+  }
+
+  claim quotes_what_it_should(lines, awake, prompt)
+
+  prove every drawn in conclusions { reason.should_draw(awake, prompt, drawn.fact) }
+  prove every drawn in conclusions {
+    every premise in drawn.premises { drawn.fact.premises().has(premise.fact) }
+  }
+
+  prove every line in lines {
+    if line.memory() is some(memory)
+        and not (memory.fact.is_conclusion() and reason.is_lit(awake, memory.fact)) {
+      position.should_note(awake, prompt, memory.fact)
+    }
+  }
+
+  prove every fact: Fact {
+    if voice.cites(lines, fact) { quotes(lines, fact) or prompt == :repeat(fact) }
+  }
+
+  prove every drawn in conclusions { quotes(lines, drawn.fact) }
+  prove every drawn in conclusions {
+    every premise in drawn.fact.premises() { voice.cites(lines, premise) }
+  }
+
+  prove every fact: Fact {
+    if prompt == :ask(fact.topic) and reason.is_lit(awake, fact) { quotes(lines, fact) }
+  }
+
+  prove if prompt is :dock and not conclusions.is_empty() {
+    not reason.is_unfinished(awake, prompt, :cleared)
+  } by {
+    unfold reason.should_draw(awake, prompt, conclusions[0].fact)
+    prove reason.should_draw(awake, prompt, conclusions[0].fact)
+  }
+
+  prove every fact: Fact {
+    if reason.is_pondered(awake, prompt, fact) and not fact.is_conclusion() {
+      voice.cites(lines, fact)
+    }
+  }
+}
+
+proof fn quotes_become_notes(before: Game, prompt: Prompt, lines: [Line], after: Notebook) {
+  require quotes_what_it_should(lines, before.station.mind(), prompt)
+  require if prompt is :repeat(said) { before.notebook.has(said) }
+  require every fact: Fact {
+    after.has(fact) == (before.notebook.has(fact) or quotes(lines, fact))
+  }
+
+  claim takes_just_the_notes(prompt, before.station, before.notebook, after)
+
+  prove every fact: Fact {
+    if fact.is_conclusion() and reason.is_lit(before.station.mind(), fact) {
+      before.notebook.has(fact)
+    }
+  }
+}
+
+proof fn position_keeps_step(action: Command, before: Game, after: Game) {
+  require learns(action, before.station, after.station)
+  require if action is :talk(prompt) {
+    after.turns == before.turns + 1
+      and takes_just_the_notes(prompt, before.station, before.notebook, after.notebook)
+  } else {
+    after.notebook == before.notebook
+  }
+
+  claim moves_as_searched(action, before, after)
+
+  start = before.position()
+  if action is :talk(prompt) {
+    position.talking_matches(start, before.station, before.notebook, prompt)
+    prove after.station.light == start.light.next()
+    position.one_position_stands_for(
+      after.position(),
+      start.after(prompt),
+      after.station,
+      after.notebook,
+    )
+  } else {
+    later = start.drifted(after.turns - before.turns)
+    prove after.station.light == later.light
+    position.one_position_stands_for(after.position(), later, after.station, after.notebook)
+  }
+}

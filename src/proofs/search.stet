@@ -100,3 +100,31 @@ proof fn waiting_first(start: Position, waits: Int, turns: Int) {
     prove start.drifted(0) == start
   }
 }
+
+// Each of a best way's waits leaves exactly one turn fewer needed.
+pub proof fn waiting_keeps_to(way: Way, start: Position, waits: Int) {
+  require way.is_best_from(start) and 0 <= waits <= waits_for(way.first_move.light, start)
+  claim needs(start.drifted(waits), way.turns - waits)
+
+  if can_dock_within(start.drifted(waits), way.turns - waits - 1) {
+    waiting_first(start, waits, way.turns - waits - 1)
+  }
+}
+
+// So does its first prompt, unless that docks.
+pub proof fn talking_keeps_to(way: Way, start: Position, waits: Int) {
+  require way.is_best_from(start) and waits == waits_for(way.first_move.light, start)
+  claim start.drifted(waits).is_convinced() == (way.turns - waits == 1)
+  claim if way.turns - waits == 1 {
+    way.first_move.prompt is :dock
+  } else {
+    needs(start.drifted(waits).after(way.first_move.prompt), way.turns - waits - 1)
+  }
+
+  waiting_keeps_to(way, start, waits)
+  there = start.drifted(waits)
+  prove convinces(there, 0) == there.is_convinced()
+  if can_dock_within(there.after(way.first_move.prompt), way.turns - waits - 2) {
+    talking_first(there, way.first_move.prompt, way.turns - waits - 2)
+  }
+}

@@ -1,10 +1,11 @@
-// Why nothing that the pilot says can make the game impossible to win. The program never calls
-// these functions. They stand for a player who does what each hint says.
+// Why nothing that the pilot says can make the ordinary game impossible to win. The program never
+// calls these functions. They stand for a player who does what each hint says.
 part of game
 
-// From any game at all, following the hints comes to an end, and ends in the berth.
+// From any game without fuel, following the hints comes to an end, and ends in the berth.
 pub fn Game.win_by_hints(edit self) {
-  claim never panics except [count_turn]
+  proved require @tank is none
+  claim never panics except [count_one]
   claim terminates
   claim @stage == :docked
 
@@ -16,7 +17,9 @@ pub fn Game.win_by_hints(edit self) {
 }
 
 fn Game.take_hint(edit self) {
-  claim never panics except [count_turn]
+  proved require @tank is none
+  claim @tank is none
+  claim never panics except [count_one]
   claim terminates
   claim @stage == :docked
     or left_to_learn(@station, @notebook) < left_to_learn(old @station, old @notebook)
