@@ -129,6 +129,9 @@ pub fn reply(mind: Mind, prompt: Prompt, conclusions: [Conclusion]) -> List<Line
   }
 
   drawn = conclusions.flat_map(conclusion => argue(mind, conclusion))
+
+  // An argument recalls nothing and asks for nothing, so only the rest of the reply does.
+  prove every line in drawn { line is not :recalled(_) | :lacking(_) }
   match prompt {
     :ask(topic) => answer(mind, topic, drawn)
     :repeat(fact) => consider(mind, fact, drawn)
@@ -218,6 +221,10 @@ fn consider(mind: Mind, said: Fact, drawn: [Line]) -> List<Line> {
 
   claim every line in drawn { result.has(line) }
   claim ponders_all(result, mind, :repeat(said))
+  claim if said.answer() is some(comfort)
+      and every line in drawn { line is not :recalled(_) | :lacking(_) } {
+    reaches_for(result, mind, comfort)
+  }
 
   style = manner.of(mind.light)
   if said.answer() is some(comfort) { return drawn + face_fear(mind, comfort) }
