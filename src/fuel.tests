@@ -112,6 +112,7 @@ test "however muddled the station is, the hints keep the spare and dock" (seed: 
     if next.stage == :holding { game = next }
   }
 
+  var proved_player = copy game
   spare = game.tank?.spare()
   while game.stage == :holding {
     for at, part in game.play("hint").split('"').list() {
@@ -123,4 +124,8 @@ test "however muddled the station is, the hints keep the spare and dock" (seed: 
   }
 
   expect game.stage == :docked and game.tank?.left == spare
+
+  // Typing the hints makes the very moves that are proved to win.
+  proved_player.win_by_hints_on_fuel()
+  expect game.station == proved_player.station and game.notebook == proved_player.notebook
 }

@@ -1,4 +1,5 @@
 import server/scenarios { CommandResult, run_command }
+import ./visits { best_play }
 
 test "a short visit, which ends with the input" with scenarios {
   scenarios.run(main, autostart: false, () => {
@@ -31,6 +32,22 @@ test "bytes that aren't text garble their line" with scenarios {
   scenarios.run(main, autostart: false, () => {
     result = run_command("", input: concat(["q", [u8(0xff)], "\n"]))
     expect result.stdout.contains("\nThe radio garbles that line.")
+  })
+}
+
+test "the best play wins both games, and each has its own last line" with scenarios {
+  scenarios.run(main, autostart: false, () => {
+    input = best_play[..best_play.size - 1].join("\n") + "\nHello there, may I dock?\n"
+    for (args, last) in [
+      ("", "It can be done in 14 turns. For a harder visit, start again with --fuel 24."),
+      ("--fuel 14", "Fuel left: 0. Hints taken: 0."),
+    ] {
+      result = run_command(args, input: input)
+      expect result.exit_code == 0 and result.stderr == ""
+      expect result.stdout.ends_with(
+        "\nYou docked in 14 turns, and it reached 9 of its 11 true conclusions.\n\n{last}\n"
+      )
+    }
   })
 }
 

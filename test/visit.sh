@@ -11,7 +11,8 @@ set -e
   echo 'may I dock?'
 } | "$PROGRAM" > out
 grep -q 'You are cleared to dock. (stored in NAMES)' out
-tail -n 1 out | grep -q '^You docked in 47 turns'
+tail -n 3 out | head -n 1 | grep -q '^You docked in 47 turns'
+tail -n 1 out | grep -q '^It can be done in 14 turns'
 
 # It answers each line before it's sent the next.
 mkfifo lines replies
