@@ -81,12 +81,5 @@ pub proof fn same_facts_are_equal(first: FactSet, second: FactSet) {
   require every fact: Fact { first.contains(fact) == second.contains(fact) }
   claim first == second
 
-  prove every at in 0..Fact.all.size { has_bit(first.bits, at) == has_bit(second.bits, at) } by {
-    prove first.contains(Fact.all[at]) == second.contains(Fact.all[at])
-  }
-
-  differing = first.bits ^ second.bits
-  prove if differing != 0 {
-    has_bit(differing, differing.trailing_zeros()) and differing.trailing_zeros() < 33
-  }
+  prove every at in 0..Fact.all.size { has_bit(first.bits, at) == has_bit(second.bits, at) }
 }

@@ -392,11 +392,7 @@ fn note_down(edit notebook: Notebook, lines: [Line]) {
     notebook.has(fact) == ((old notebook).has(fact) or quotes(lines, fact))
   }
 
-  for at, line in lines {
-    invariant every fact: Fact {
-      notebook.has(fact) == ((old notebook).has(fact) or quotes(lines[..at], fact))
-    }
-
+  for line in lines {
     if line.memory() is some(memory) { notebook.record(memory) }
   }
 }
@@ -425,7 +421,6 @@ fn Game.wait(edit self, until: Until) -> Text {
   var taken = 0
   while taken < turns {
     invariant 0 <= taken <= turns and @turns == old @turns + taken and @stage == old @stage
-    invariant burns_fuel(old self, self)
 
     @turn()
     taken += 1

@@ -75,8 +75,6 @@ pub fn Goal.next_goals(self) -> List<Goal> {
   var goals: List<Goal> = [@by_way_of(@position.after_waiting())]
   prove every prompt: Prompt { all_prompts.has(prompt) }
   for at, prompt in all_prompts {
-    invariant goals.size <= at + 1
-    invariant every next in goals { next.turns == @turns - 1 and next.is_eased == @is_eased }
     invariant (any next in goals { next.is_reachable() })
       == (@by_way_of(@position.after_waiting()).is_reachable()
         or any tried in all_prompts[..at] { @is_reachable_by(tried) })

@@ -104,16 +104,8 @@ fn Search.after_longest_wait(edit self, start: Goal) -> Goal {
   prove start.position.drifted(0) == start.position and start.position.drifted(8) == start.position
   var goal = start
   while goal.turns > 0 {
-    invariant not goal.is_eased and goal.is_reachable() and 0 <= start.turns - goal.turns < 8
-    invariant goal.position == start.position.drifted(start.turns - goal.turns)
-    invariant every waits in 0..=start.turns - goal.turns {
-      convinces(start.position.drifted(waits), start.turns - waits)
-    }
-
     later = goal.by_way_of(goal.position.after_waiting())
-    prove later.position == start.position.drifted(start.turns - later.turns)
     if not @can_reach(later) { break }
-    prove convinces(later.position, later.turns)
     goal = later
   }
 
@@ -132,8 +124,6 @@ fn Search.first_prompt(edit self, goal: Goal, prompts: [Prompt]) -> Prompt {
 
   prove any prompt: Prompt {
     goal.position.allows(prompt) and convinces(goal.position.after(prompt), goal.turns - 1)
-  } by {
-    unfold convinces(goal.position, goal.turns)
   }
 
   for at, prompt in prompts {
@@ -155,7 +145,6 @@ fn Search.can_reach(edit self, start: Goal) -> Bool {
 
   var walk = Walk(start)
   while walk.next_open_goal(edit @dead_ends) is some(goal) {
-    invariant walk.start == start
     decreases walk.work_left()
 
     if goal.turns == 0 { return true }
@@ -177,7 +166,6 @@ fn Search.can_reach_eased(edit self, start: Goal) -> Bool {
 
   var walk = Walk(eased)
   while walk.next_open_goal(edit @dead_ends) is some(goal) {
-    invariant walk.start == eased
     decreases walk.work_left()
 
     if goal.turns == 0 { return true }

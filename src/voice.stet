@@ -283,8 +283,6 @@ fn refuse(mind: Mind) -> List<Line> {
       if any done in hunches[..at] { done.has(fact) } { cites(lines, fact) }
     }
 
-    invariant every line in lines { line is not :recalled(_) }
-
     lines.append(sketch(hunch))
   }
 
@@ -292,7 +290,6 @@ fn refuse(mind: Mind) -> List<Line> {
   prove every fact: Fact { fears.has(fact) == is_open_fear(mind, fact) }
   for at, fear in Fact.all {
     invariant every fact: Fact { recalls(lines, fact) == (Int(fact) < at and fears.has(fact)) }
-    invariant ponders_all(lines, mind, :dock)
 
     if fears.has(fear) and mind.find(fear) is some(memory) and fear.answer() is some(comfort) {
       lines.append([

@@ -61,7 +61,6 @@ pub fn Walk.next_open_goal(edit self, edit dead_ends: Set<Goal>) -> Goal? {
 
   while @stack.last() is some(top) {
     invariant are_unreachable(dead_ends)
-    invariant @work_left() <= (old self).work_left()
 
     if top.is_expanded {
       dead_ends.add(top.goal)

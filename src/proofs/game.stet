@@ -55,9 +55,6 @@ proof fn reply_quotes_what_it_should(
   claim quotes_what_it_should(lines, awake, prompt)
 
   prove every drawn in conclusions { reason.should_draw(awake, prompt, drawn.fact) }
-  prove every drawn in conclusions {
-    every premise in drawn.premises { drawn.fact.premises().has(premise.fact) }
-  }
 
   prove every line in lines {
     if line.memory() is some(memory)
@@ -73,17 +70,6 @@ proof fn reply_quotes_what_it_should(
   prove every drawn in conclusions { quotes(lines, drawn.fact) }
   prove every drawn in conclusions {
     every premise in drawn.fact.premises() { voice.cites(lines, premise) }
-  }
-
-  prove every fact: Fact {
-    if prompt == :ask(fact.topic) and reason.is_lit(awake, fact) { quotes(lines, fact) }
-  }
-
-  prove if prompt is :dock and not conclusions.is_empty() {
-    not reason.is_unfinished(awake, prompt, :cleared)
-  } by {
-    unfold reason.should_draw(awake, prompt, conclusions[0].fact)
-    prove reason.should_draw(awake, prompt, conclusions[0].fact)
   }
 
   prove every fact: Fact {

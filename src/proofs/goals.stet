@@ -77,11 +77,6 @@ proof fn saying_everything_loses_nothing(best: Position, eased: Position, turns:
       }
     } by {
       position.everything_covers_luck(eased, prompt)
-      position.covering_is_transitive(
-        best.after_everything(),
-        eased.after_everything(),
-        eased.after_lucky(prompt),
-      )
       saying_everything_loses_nothing(best.after_everything(), eased.after_lucky(prompt), turns - 1)
     }
   }
@@ -108,18 +103,6 @@ proof fn reachable_by_a_turn(goal: Goal) {
 
   unfold convinces_if_eased(goal.position, goal.turns)
   unfold convinces(goal.position, goal.turns)
-  if goal.is_eased {
-    prove every prompt: Prompt {
-      goal.is_reachable_by(prompt)
-        == (goal.position.allows(prompt)
-          and convinces_if_eased(goal.position.after_lucky(prompt), goal.turns - 1))
-    }
-  } else {
-    prove every prompt: Prompt {
-      goal.is_reachable_by(prompt)
-        == (goal.position.allows(prompt) and convinces(goal.position.after(prompt), goal.turns - 1))
-    }
-  }
 }
 
 spec fn Goal.is_reachable_by(self, prompt: Prompt) -> Bool {

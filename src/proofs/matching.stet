@@ -51,7 +51,6 @@ proof fn notes_match(position: Position, mind: Mind, prompt: Prompt, fact: Fact)
           and (reason.should_draw(mind, prompt, other)
             or reason.is_unfinished(mind, prompt, other)))
     } by {
-      draws_match(position, mind, prompt, other)
       prove if other.premises().has(fact) {
         other.is_conclusion() and not position.awake().contains(other)
       }

@@ -62,13 +62,8 @@ proof fn sure_move_settles(start: Position, fact: Fact) {
   position.talking_loses_nothing(start, sure_move(fact).prompt)
   if fact.is_conclusion() {
     hint.sure_way_works(fact)
-    prove every premise in fact.premises() {
-      start.has_note(premise) and start.holds(premise, hint.sure_bank(premise))
-    }
-
     position.repeating_works(start, hint.sure_premise(fact), fact)
   } else {
-    prove start.light.shines_on(hint.sure_bank(fact)) and start.holds(fact, hint.sure_bank(fact))
     position.asking_works(start, fact)
   }
 }
@@ -88,7 +83,6 @@ proof fn waiting_first(start: Position, waits: Int, turns: Int) {
   claim can_dock_within(start, waits + turns)
 
   if waits > 0 {
-    prove start.drifted(waits - 1).after_waiting() == start.drifted(waits)
     prove every earlier in 0..turns {
       if convinces(start.drifted(waits), earlier) {
         convinces(start.drifted(waits - 1), earlier + 1)
@@ -96,8 +90,6 @@ proof fn waiting_first(start: Position, waits: Int, turns: Int) {
     }
 
     waiting_first(start, waits - 1, turns + 1)
-  } else {
-    prove start.drifted(0) == start
   }
 }
 

@@ -32,9 +32,6 @@ fn Game.take_hint(edit self) {
   prove hint.is_useful(move, @station, @notebook)
   spec waited = @station
   _ = @perform(:talk(move.prompt))
-  prove every memory: Memory {
-    if waited.memories.has(memory) { @station.memories.has(memory) }
-  }
 
   prove if move.prompt is :repeat(said) {
     every fact: Fact {
@@ -46,6 +43,7 @@ fn Game.take_hint(edit self) {
     if move.prompt is :repeat(said) { repeating_works(said, waited, @station) }
   }
 
+  // A useful move that doesn't dock adds a note or a memory.
   prove @stage == :docked or has_learned(old @station, old @notebook, @station, @notebook)
   prove @stage == :docked
       or left_to_learn(@station, @notebook) < left_to_learn(old @station, old @notebook) by {

@@ -10,6 +10,7 @@ pub fn Game.win_by_hints_on_fuel(edit self) {
   claim @stage == :docked and @spare() == (old self).spare()
 
   while @stage != :docked {
+    // The prover finds this by itself, but it's the heart of the argument.
     invariant @is_on_course((old self).spare())
     decreases @tank?.left else 0
 
