@@ -5,6 +5,7 @@ awake. It's a terminal game that reads and prints whole lines.
 
     stet build
     tmp/main
+    tmp/main --fuel 24
 
 ## How to play
 The station's mind is in six banks. Three are lit at a time, and it turns whenever you speak. It
@@ -39,6 +40,16 @@ It follows only a little English. A question's topic goes by keywords, so `what 
 taken to be about you, the pilot. A note's pronouns are ignored, so `you are missing` repeats "The
 crew are missing".
 
+## A visit on fuel
+The ordinary game can't be lost. With `--fuel N`, from 14 to 99, every turn burns one unit, even a
+turn of waiting, and 14 is just enough.
+
+    -- Light 1 of 8, courteous: *EYES* PROCEDURE HOME -- Fuel 24, 10 to spare --
+
+Your spare is the fuel less the fewest turns in which any play could dock from here. The first turn
+that leaves it below zero ends the game. A hint begins a shortest way, and the ending counts your
+hints.
+
 ## What's proved
 These hold for every line that you could type, at any point in any game.
 
@@ -58,14 +69,22 @@ These hold for every line that you could type, at any point in any game.
 - **The tumble** has eight lights in a fixed order. At each turn one bank rises and is the
   brightest, and its opposite sets. NAMES, PROCEDURE and GRIEF are lit together in just one.
 - **Turns.** Talking, hailing and `wait` take one turn. `wait for` stops at the first light that
-  fits, which may be this one. Other commands take none, and a line that's garbled or isn't
-  understood changes nothing.
+  fits, which may be this one, unless a game on fuel is lost on the way. Other commands take none,
+  and a line that's garbled or isn't understood changes nothing.
 - **Docking.** A request to dock succeeds exactly when the docking rule and its three conditions are
   lit, and every lit fear has its answer lit too. No line docks you at any other time. While the
   rule is lit, a refusal names exactly the lit fears whose answers are dark. Otherwise it names none.
-- **You can always win.** There's always a hint, and its move adds a note, stores a conclusion or
-  docks. Making the hints' moves, one after another, always ends in docking.
-- **No line crashes or hangs the game,** short of running out of memory or taking 2^63 turns.
+- **Without fuel, you can always win.** There's always a hint, and its move adds a note, stores a
+  conclusion or docks. Making the hints' moves, one after another, always ends in docking.
+- **Fuel.** Each turn burns one unit, and nothing else burns any. The turns needed are exactly the
+  fewest in which any play could dock, notes and fears included. Until you dock or quit, the game
+  goes on after a line exactly when some way to dock fits the fuel.
+- **Hints on fuel.** A hint's move begins a shortest way, and no shortest way first waits longer.
+  Making those moves never lowers your spare, and always docks.
+- **Fuel doesn't change the station.** What it concludes and remembers, which notes you get and how
+  it tumbles all follow the same exact rules in both games.
+- **No line crashes or hangs the game,** short of running out of memory or taking 2^63 turns or
+  hints.
 
 ## Where the proofs stop
 - They begin with the command that a line is read as. Which command your words mean is only tested.
@@ -83,6 +102,12 @@ These hold for every line that you could type, at any point in any game.
 - That its own words, in a manner, an aside, an account or a question, have no detail from a dark
   bank. The test listens for the phrases in a list in src/voice.tests, so add any new detail there.
   Its questions have to be yes-or-no ones, apart from those listed there.
-- Which premises it says that an argument lacks, and that the hints are quick: a new game takes at
-  most 25 of them.
-- The opening, the endings, and reading and writing the terminal.
+- Which premises it says that an argument lacks, and that the ordinary hints are quick: a new game
+  takes at most 25 of them.
+- That the station's words are the same with fuel as without.
+- On fuel: that a new game needs 14 turns, which of several equally good lines a hint picks, that a
+  long wait stops at the very turn that loses, which hint a loss recalls, the count of hints, and how
+  the gauge is printed.
+- Speed on fuel. A turn's search usually takes a few milliseconds. The slowest reply that a hunt
+  through some 400,000 muddled games found was a long wait of 0.4 s, which test/fuel.sh plays.
+- The command line, the opening, the endings, and reading and writing the terminal.
