@@ -1,7 +1,11 @@
 # Notes
 
 ## Open questions
-None.
+- **Should `undo` take back a line at which the station stored a conclusion or a fear?** The ticket
+  "Take back a slip" asks to take back any line that took turns. But that would erase a memory, which
+  rule 2 forbids, and the ticket doesn't name that rule. So the rule stands, and just that `undo` is
+  refused, as after `wait for 3` and `ask me`. The cost is that a slip that stirs up a fear can't be
+  mended. To allow it, give rule 2 an exception, and drop the test of the memories in `Game.undo`.
 
 ## Rules that must always hold
 1. The station reasons only from its lit banks and the line that I've just said.
@@ -18,6 +22,9 @@ None.
 11. A game on fuel goes on exactly as long as some way to dock fits the fuel. Following its hints
     never lowers my spare, and always docks.
 12. Fuel changes nothing of what the station says, concludes or remembers, or of how it tumbles.
+13. After an `undo` that works, the game goes on just as if I'd never typed that line, apart from the
+    count of hints, and that there's nothing more to take back.
+14. An `undo` that's refused changes nothing.
 
 ## Other rules that a player would notice
 - A line carries one statement, for one reply.
@@ -32,8 +39,14 @@ None.
 - On fuel, a hint begins a shortest way that first waits longest. Its move is the first of these that
   keeps to a shortest way: `dock`; `ask` me, crew, docking, lifeboat, storm, station; `say` with the
   lowest number.
-- A win on fuel ends with the fuel left, and how many times I typed `hint`. An ordinary win ends by
-  offering `--fuel 24`.
+- A win on fuel ends with the fuel left, and the hints taken: one for each `hint` that I typed, and
+  one for each `undo` that worked. An ordinary win ends by offering `--fuel 24`.
+- `undo` takes back the whole of my last line that took any turns, passes over lines that took none,
+  and takes no turn itself. It's refused at the start, after an `undo` with no turn since, once the
+  game has ended, and if the station stored anything at that line, even a copy of a conclusion that
+  another bank has. Every refusal has the same words, and none falls back on an earlier line.
+- `undo` has to be the line's only word. As with other commands, capitals and punctuation don't
+  matter, and after a greeting it's a hail.
 - `sky` shows the lights that I drifted past, since I watched them go by.
 - The station thinks only about what the line brings up, and takes one step at a time. Waiting draws
   no conclusions.
