@@ -13,6 +13,7 @@ pub type Command =
   | notes
   | sky
   | hint
+  | undo
   | help
   | quit
   | blank
@@ -80,6 +81,7 @@ fn parse_words(typed: [Text], line: Str, notebook: Notebook) -> Command {
     [] => if line.contains("?") { :help } else { :blank }
     ["quit" | "exit" | "q"] => :quit
     ["hint"] => :hint
+    ["undo"] => :undo
     ["help" | "h"] => :help
     ["notes" | "notebook" | "n"] => :notes
     ["sky" | "chart"] => :sky

@@ -52,6 +52,12 @@ test "the other commands" {
   expect read("?") == :help and read("  ") == :blank and read("Quit") == :quit
 }
 
+test "undo is a command only when it's the line's one word" {
+  expect read(each("undo", "UNDO", " Undo!\r")) == :undo
+  expect read(each("undo 2", "don't undo", "undo undo")) fails :unknown_line
+  expect read("hello, undo") == :hello
+}
+
 test "any statement can be typed back just as it was printed" {
   fact = each(Fact.all.filter(fact => fact != :cleared))
   var notebook = Notebook()
@@ -149,6 +155,7 @@ const sample_lines = [
   "notes",
   "sky",
   "hint",
+  "undo",
   "help",
   "quit",
   "there",

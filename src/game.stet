@@ -27,6 +27,7 @@ pub type Game {
   pub readonly stage: Stage = :holding,
   pub readonly tank: Tank? = none,    // the ordinary game has none
   pub readonly hints_taken: Int = 0,  // counted only on fuel
+  earlier: Frozen<Game>? = none,      // before the last line that took turns, until an undo
 }
   // The light depends on nothing but the number of turns, and repeats every eight.
   claim @turns >= 0 and @station.light.number() == @turns % 8 + 1
@@ -74,7 +75,7 @@ spec fn takes(action: Command, start: Light, turns: Int) -> Bool {
     :wait(:brightest(bank)) => 0 <= turns < 8
       and light_after(start, turns).brightest == bank
       and every sooner in 0..turns { light_after(start, sooner).brightest != bank }
-    :why(_) | :notes | :sky | :hint | :help | :quit | :blank => turns == 0
+    :why(_) | :notes | :sky | :hint | :undo | :help | :quit | :blank => turns == 0
   }
 }
 
@@ -245,6 +246,7 @@ fn Game.perform(edit self, action: Command) -> Text {
   claim never panics except [count_one]
   claim terminates
 
+  before = Game { ..self, earlier: none }
   text = match action {
     :talk(prompt) => @talk(prompt)
     :hello => {
@@ -257,6 +259,7 @@ fn Game.perform(edit self, action: Command) -> Text {
     :notes => screen.notes(@notebook, @station.light)
     :sky => screen.chart(@station.light, @turns)
     :hint => @give_hint()
+    :undo => return @undo()
     :help => narration.help
     :blank => ""
     :quit => {
@@ -265,6 +268,8 @@ fn Game.perform(edit self, action: Command) -> Text {
     }
   }
 
+  if @turns > before.turns { @earlier = Frozen.of(before) }
+
   proof position_keeps_step(action, old self, self)
   text
 }
@@ -272,9 +277,25 @@ fn Game.perform(edit self, action: Command) -> Text {
 fn Game.give_hint(edit self) -> Text {
   claim self == Game { ..old self, hints_taken: @hints_taken }
 
-  if @tank is not none { @hints_taken = count_one(@hints_taken) }
+  @count_hint()
   move = @tank?.way.first_move else hint.next_move(@station, @notebook)
   screen.advice(@notebook, @station.light, move)
+}
+
+fn Game.count_hint(edit self) {
+  if @tank is not none { @hints_taken = count_one(@hints_taken) }
+}
+
+fn Game.undo(edit self) -> Text {
+  earlier = copy @earlier else return narration.nothing_to_take_back
+  if @stage != :holding { return narration.nothing_to_take_back }
+
+  // No memory is ever erased, so a line at which the station stored one has to stand.
+  if earlier.station.memories != @station.memories { return narration.nothing_to_take_back }
+
+  self = Game { ..earlier.value, hints_taken: @hints_taken }
+  @count_hint()
+  "You take it back.\n"
 }
 
 fn Game.turn(edit self) {

@@ -1,7 +1,7 @@
 import random
 import ./facts { Fact, Topic }
 import ./sky { Light }
-import ./visits { aimless_line, played, wander }
+import ./visits { aimless_line, best_play, played, wander }
 
 fn after(lines: [Str]) -> Game { played(Game(), lines) }
 
@@ -143,7 +143,9 @@ test "curly quotes and an ellipsis aren't stray keys" {
 }
 
 // Each of these does something in a game that has notes, whatever spaces are put around its words.
-const working_lines = ["", "q", "say 1", "ask me", "hello", "wait for 3", "may I dock", "hi 2"]
+const working_lines = [
+  "", "q", "say 1", "ask me", "hello", "wait for 3", "may I dock", "hi 2", "undo",
+]
 
 // Tries the keys at each place in each of those lines.
 fn expect_garbles(keys: Str) {
@@ -498,4 +500,88 @@ test "questions alone never convince it" (topics: List<Topic>) {
   for topic in topics { _ = game.play("ask {topic.name}") }
   for _ in Light.all { _ = game.play("dock") }
   expect game.stage == :holding
+}
+
+const taken_back = "You take it back.\n"
+
+fn Game.expect_no_undo(edit self) {
+  before = copy self
+  expect @play("undo") == "There's nothing that you can take back.\n" + before.closing()
+  expect self == before
+}
+
+test "undo is refused until a line has taken a turn" {
+  var game = each(Game(), Game.on_fuel(24))
+  game.expect_no_undo()
+  _ = game.play("notes")
+  game.expect_no_undo()
+}
+
+test "undo takes back a question's notes, and frees their numbers" {
+  var game = after(["ask crew"])
+  expect game.play("undo") == "{taken_back}\n-- Light 1 of 8, courteous: *EYES* PROCEDURE HOME --\n"
+  expect game == Game()
+  expect game.reply_to("say 1").starts_with("That isn't in your notes.")
+  expect game.reply_to("ask docking").contains("[1] Crew may dock")
+}
+
+test "undo takes back the whole of a long wait, with its fuel and the lights that it showed" {
+  var game = played(Game.on_fuel(24), ["ask crew"])
+  expect game.play("wait for 7").ends_with("Fuel 18, 2 to spare --\n")
+  expect game.play("undo")
+    == "{taken_back}\n-- Light 2 of 8, curious: *LOG* EYES HOME -- Fuel 23, 10 to spare --\n"
+  expect game.reply_to("sky").count("?") == 6
+}
+
+test "undo goes back one step, and works again after another turn" {
+  var game = after(["wait", "hello"])
+  expect game.reply_to("UNDO") == taken_back and game.turns == 1
+  game.expect_no_undo()
+  _ = game.play("ask me")
+  expect game.reply_to("undo") == taken_back and game.turns == 1
+}
+
+test "undo passes over lines that took no turn" {
+  var game = played(Game.on_fuel(20), ["ask crew"])
+  notes = game.play("notes")
+  game = played(game, ["ask lifeboat", "notes", "wait for 3", "xyzzy", "say -1", ""])
+  expect game.reply_to("undo") == taken_back
+  expect game.play("notes") == notes
+}
+
+test "undo leaves a conclusion from the line before" {
+  var game = after(["ask crew", "wait for names", "say 1", "dock"])
+  expect game.reply_to("undo") == taken_back and game.station.light == :mourning
+  expect game.reply_to("notes").ends_with("+  [5] The crew are missing. (NAMES, from 4 + 1)\n")
+}
+
+test "undo doesn't erase a conclusion, a second copy of one or a fear" {
+  (line, stored) = each(
+    ("say 1", "would be thirty-eight by now. (stored in GRIEF)"),
+    ("ask storm", "I killed them. (stored in GRIEF)"),
+  )
+
+  var game = played(each(Game(), Game.on_fuel(24)), ["wait for 3"])
+  expect game.play("ask me").contains("would be thirty-eight by now. (stored in NAMES)")
+  game.expect_no_undo()
+  expect game.play(line).contains(stored)
+  game.expect_no_undo()
+}
+
+test "an undo that works counts as a hint, and a hint typed since the line stays counted" {
+  var game = played(Game.on_fuel(16), ["wait for 3", "ask me", "wait", "hint", "undo", "undo"])
+  game = played(game, best_play[2..best_play.size - 1])
+  expect game.play("dock").ends_with("""
+    You docked in 14 turns, and it reached 9 of its 11 true conclusions.
+
+    Fuel left: 2. Hints taken: 2.
+
+    """)
+}
+
+test "undo doesn't bring back a game that has ended" {
+  var game =
+    each(played(Game.on_fuel(14), ["wait for 5"]), after(best_play), after(["wait", "quit"]))
+  expect game.stage != :holding
+  game.expect_no_undo()
 }

@@ -53,7 +53,7 @@ test "the best play wins both games, and each has its own last line" with scenar
 
 test "a lost game exits with 0, and reads no more" with scenarios {
   scenarios.run(main, autostart: false, () => {
-    result = run_command("--fuel 14", input: "wait for 6\nask crew\n")
+    result = run_command("--fuel 14", input: "wait for 6\nundo\nask crew\n")
     expect result.exit_code == 0 and result.stderr == ""
     expect result.stdout.ends_with("""
       -- Light 1 of 8, courteous: *EYES* PROCEDURE HOME -- Fuel 14, 0 to spare --

@@ -46,6 +46,7 @@ pub const help = """
 
   """
 
+pub const nothing_to_take_back = "There's nothing that you can take back.\n"
 pub const farewell = "You back away. Behind you, the station goes on turning.\n"
 
 pub fn loss(shortfall: Shortfall, notebook: Notebook) -> Text {
