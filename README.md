@@ -31,10 +31,15 @@ story, it can conclude some terrible things.
 | `hello` | hail it, unless a question, a note or a request to dock follows |
 | `wait`, `wait for 7`, `wait for grief` | let it turn once, to light 7, or until GRIEF is the brightest |
 | `notes`, `why 1`, `sky` | review what it has said, a note's premises, or the tumble |
+| `undo` | take back your last line that took any turns |
 | `hint`, `help`, `quit` | get a next move, read the instructions, or leave |
 
-The last two rows cost no turn. Nor does a line that the radio garbles, such as `say -1` or one with
-a stray key's code in it.
+The last three rows cost no turn. Nor does a line that the radio garbles, such as `say -1` or one
+with a stray key's code in it.
+
+`undo` goes back one step, which may be the whole of a long wait. The station never forgets, so you
+can't take back a line at which it stored a conclusion, even a fear. Nor can you take back the line
+that ends the game.
 
 It follows only a little English. A question's topic goes by keywords, so `what is your name?` is
 taken to be about you, the pilot. A note's pronouns are ignored, so `you are missing` repeats "The
@@ -48,7 +53,7 @@ turn of waiting, and 14 is just enough.
 
 Your spare is the fuel less the fewest turns in which any play could dock from here. The first turn
 that leaves it below zero ends the game. A hint begins a shortest way, and the ending counts your
-hints.
+hints. An `undo` that works gives back the line's fuel, and counts as a hint.
 
 ## What's proved
 These hold for every line that you could type, at any point in any game.

@@ -95,3 +95,10 @@ test "both kinds of help explain fuel" with scenarios {
     }
   })
 }
+
+test "help lists undo among the free commands" with scenarios {
+  scenarios.run(main, autostart: false, () => {
+    (_, free) = run_command("", input: "help\n").stdout.cut_text("These are free.")
+    expect free is some(rest) and rest.cut_text("\n\n").0.contains("\n  undo ")
+  })
+}

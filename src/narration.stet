@@ -32,6 +32,8 @@ pub const help = """
     why 3        the premises of note 3
     sky          the tumble, as far as you've seen it
     hint         a next move, if you're stuck
+    undo         take back your last line that took any turns, unless it drew a
+                 conclusion: the station never forgets one
     help, quit
 
   It reasons from its lit banks and the one line you have just said. What it
@@ -42,7 +44,8 @@ pub const help = """
   For a harder visit, start with --fuel N, from 14 to 99. Every turn then burns
   one unit, even a wait. The status line shows your fuel, and how much of it the
   shortest way to dock would leave to spare. If that falls below zero, you lose.
-  On fuel, a hint begins a shortest way, and your hints are counted.
+  On fuel, a hint begins a shortest way, and your hints are counted. Each undo
+  that works counts as one.
 
   """
 
