@@ -585,3 +585,41 @@ test "undo doesn't bring back a game that has ended" {
   expect game.stage != :holding
   game.expect_no_undo()
 }
+
+// The plain game is never given an undo or a line that's taken back, and whether a line can be
+// taken back is read from the screen.
+test "a game with undos reads just like one without the lines that they took back" (
+  seed: u64,
+  fuel: Fuel?,
+) {
+  set_time_limit(120s)
+  var game = fuel.map(amount => Game.on_fuel(amount)) else Game()
+  var plain = copy game, without_last: Game? = none, hints = 0, rng = random.new(seed)
+  for _ in 0..40 {
+    line = match rng.below(8) {
+      0 | 1 => "undo"
+      2 => copy ["hint", "notes", "sky", "why 2", "xyzzy", "undo é", ""][rng.below(7)]
+      3 => copy ["hello", "dock", "wait for {1 + rng.below(8)}"][rng.below(3)]
+      else => aimless_line(edit rng, plain)
+    }
+
+    if line != "undo" {
+      before = copy plain
+      text = plain.play(line)
+      expect game.play(line) == text
+      if line == "hint" { hints += 1 }
+      if not text.ends_with(before.status()) {
+        without_last = if text.contains("(stored in ") { none } else { before }
+      }
+    } else if without_last.take() is some(kept) {
+      plain = kept
+      hints += 1
+      expect game.play(line) == taken_back + plain.status()
+    } else {
+      game.expect_no_undo()
+    }
+
+    expect game.hints_taken == if fuel is none { 0 } else { hints }
+    if game.stage != :holding { return }
+  }
+}
