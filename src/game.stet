@@ -1,5 +1,5 @@
 // One visit to the station: takes the player's lines, and returns the text to print.
-part proofs/game, proofs/winning, proofs/winning_on_fuel
+part proofs/game, proofs/undo, proofs/winning, proofs/winning_on_fuel
 
 import ./command { Command, Until }
 import ./ending
@@ -46,6 +46,12 @@ pub type Game {
     @is_short_of_fuel() and shortfall.hint.is_allowed_by(@notebook)
   }
   claim if @tank is some(tank) { tank.way.first_move.is_allowed_by(@notebook) }
+  // Just one step is kept, and it's from an earlier turn. If this game goes on, so did that one.
+  claim if @earlier is some(earlier) {
+    earlier.earlier is none
+      and earlier.turns < @turns
+      and (earlier.stage == :holding or @stage != :holding)
+  }
 
 spec fn Game.is_short_of_fuel(self) -> Bool { @tank is some(tank) and tank.left < tank.way.turns }
 
@@ -55,10 +61,15 @@ pub spec fn Game.has_true_gauge(self) -> Bool {
   @tank is some(tank) and tank.way.is_best_from(@position())
 }
 
+// This includes the gauge that an undo would bring back.
+pub spec fn Game.has_true_gauges(self) -> Bool {
+  @has_true_gauge() and if @earlier is some(earlier) { earlier.value.has_true_gauge() }
+}
+
 pub fn Game.new() -> Game { Game { station: Station(), notebook: Notebook() } }
 
 pub fn Game.on_fuel(amount: Fuel) -> Game {
-  claim result.stage == :holding and result.has_true_gauge() and result.tank?.left == amount
+  claim result.stage == :holding and result.has_true_gauges() and result.tank?.left == amount
 
   start = Game()
   Game { ..start, tank: Tank(amount, start.station, start.notebook) }
@@ -162,6 +173,42 @@ spec fn moves_as_searched(action: Command, before: Game, after: Game) -> Bool {
     }
 }
 
+// Whether a line that took turns became the one to take back, and any other was passed over.
+spec fn keeps_a_step(before: Game, after: Game) -> Bool {
+  if after.turns == before.turns { return after.earlier == before.earlier }
+  after.earlier is some(kept) and kept.value == Game { ..before, earlier: none }
+}
+
+// Whether an undo brought back the step that was kept, for one hint on fuel, or else had to be
+// refused and changed nothing.
+spec fn undoes(before: Game, after: Game) -> Bool {
+  if before.stage == :holding
+      and before.earlier is some(kept)
+      and kept.station.memories == before.station.memories {
+    after == Game { ..kept.value, hints_taken: after.hints_taken }
+      and after.hints_taken == before.hints_taken + if after.tank is none { 0 } else { 1 }
+  } else {
+    after == before
+  }
+}
+
+// Whether a command other than undo took its turns and their fuel, taught just what the rules call
+// for, and kept each note's number. It docks if it asks to while the station is convinced.
+spec fn follows_the_rules(action: Command, before: Game, after: Game) -> Bool {
+  keeps_time(action, before, after)
+    and burns_fuel(before, after)
+    and keeps_a_step(before, after)
+    and moves_as_searched(action, before, after)
+    and learns(action, before.station, after.station)
+    and after.has_come_to(stage_after(action, before.station, before.stage))
+    and after.notebook.keeps_numbers_of(before.notebook)
+    and if action is :talk(prompt) {
+      takes_notes(prompt, before, after.notebook)
+    } else {
+      after.notebook == before.notebook
+    }
+}
+
 pub fn Game.play(edit self, line: Str) -> Text {
   // Every line gets a reply.
   claim never panics except [count_one]
@@ -173,33 +220,26 @@ pub fn Game.play(edit self, line: Str) -> Text {
   // No line erases, alters or moves a memory, and only the bank that was the brightest gains any.
   claim @station.has_grown_from(old @station)
 
-  // No line changes a note's number, or makes a note of anything that the reply doesn't quote.
-  claim @notebook.keeps_numbers_of(old @notebook)
+  // No line makes a note of anything that the reply doesn't quote.
   claim before Notebook.record(_, memory) {
     last voice.reply returned lines and any spoken in lines { spoken.memory() == memory }
   }
 
-  // A line that's understood takes its command's turns, and teaches just what the rules call for.
-  // It docks if it asks to while the station is convinced. Any other line changes nothing at all.
+  // A line that's understood does just what its command should. Any other changes nothing at all.
   claim if command.parse(line, old @notebook) returns action {
-    keeps_time(action, old self, self)
-      and moves_as_searched(action, old self, self)
-      and learns(action, old @station, @station)
-      and @has_come_to(stage_after(action, old @station, old @stage))
-      and if action is :talk(prompt) {
-        takes_notes(prompt, old self, @notebook)
-      } else {
-        @notebook == old @notebook
-      }
+    if action is :undo { undoes(old self, self) } else { follows_the_rules(action, old self, self) }
   } else {
     self == old self
   }
 
-  claim burns_fuel(old self, self)
+  // A game that has ended stays ended.
+  claim if old @stage != :holding { @stage != :holding }
+
+  claim if old @stage == :holding and (old self).has_true_gauges() { @has_true_gauges() }
 
   // The pilot is never left playing a game that can't be won, nor turned away from one that can.
   claim if old @stage == :holding
-      and (old self).has_true_gauge()
+      and (old self).has_true_gauges()
       and @stage is :holding | :stranded(_) {
     @tank is some(tank) and (@stage == :holding) == search.can_dock_within(@position(), tank.left)
   }
@@ -231,18 +271,8 @@ fn Game.greeting(self) -> Text { screen.reply(@notebook, [voice.greeting(@statio
 fn Game.perform(edit self, action: Command) -> Text {
   proved require if action is :talk(:repeat(fact)) | :why(fact) { @notebook.has(fact) }
   claim @station.has_grown_from(old @station)
-  claim keeps_time(action, old self, self)
-  claim burns_fuel(old self, self)
-  claim moves_as_searched(action, old self, self)
-  claim learns(action, old @station, @station)
-  claim @has_come_to(stage_after(action, old @station, old @stage))
-  claim if action is :talk(prompt) {
-    takes_notes(prompt, old self, @notebook)
-  } else {
-    @notebook == old @notebook
-  }
-
-  claim @notebook.keeps_numbers_of(old @notebook)
+  claim if action is :undo { undoes(old self, self) }
+  claim if action is not :undo { follows_the_rules(action, old self, self) }
   claim never panics except [count_one]
   claim terminates
 
@@ -287,6 +317,8 @@ fn Game.count_hint(edit self) {
 }
 
 fn Game.undo(edit self) -> Text {
+  claim undoes(old self, self)
+
   earlier = copy @earlier else return narration.nothing_to_take_back
   if @stage != :holding { return narration.nothing_to_take_back }
 
