@@ -118,7 +118,6 @@ proof fn position_keeps_step(action: Command, before: Game, after: Game) {
     )
   } else {
     later = start.drifted(after.turns - before.turns)
-    prove after.station.light == later.light
     position.one_position_stands_for(after.position(), later, after.station, after.notebook)
   }
 }

@@ -59,11 +59,13 @@ proof fn sure_move_settles(start: Position, fact: Fact) {
   claim start.allows(sure_move(fact).prompt)
   claim has_settled(start.after(sure_move(fact).prompt), Int(fact) + 1)
 
+  // The earlier facts stay settled.
   position.talking_loses_nothing(start, sure_move(fact).prompt)
   if fact.is_conclusion() {
     hint.sure_way_works(fact)
     position.repeating_works(start, hint.sure_premise(fact), fact)
   } else {
+    // A first memory only has to be asked about.
     position.asking_works(start, fact)
   }
 }
