@@ -67,23 +67,29 @@ These hold for every line that you could type, at any point in any game.
   that's lit, and otherwise asks for it.
 - **Replies.** A reply quotes only lit memories, what you just said and what it has just concluded.
   It states each new conclusion and its premises, and a question gets every lit fact on its topic.
-- **Memory.** No line erases, alters or moves a memory, and only the brightest bank gains any.
+- **Memory.** No line erases, alters or moves a memory, not even `undo`, and only the brightest bank
+  gains any.
 - **Notes.** Only a statement in your notes can be repeated. Each note was quoted in a reply, is
-  really held by every bank that it names, and keeps its number. Every conclusion is in the notes,
-  and so are its premises.
+  really held by every bank that it names, and keeps its number unless you take back the line that
+  made it. Every conclusion is in the notes, and so are its premises.
 - **The tumble** has eight lights in a fixed order. At each turn one bank rises and is the
   brightest, and its opposite sets. NAMES, PROCEDURE and GRIEF are lit together in just one.
 - **Turns.** Talking, hailing and `wait` take one turn. `wait for` stops at the first light that
   fits, which may be this one, unless a game on fuel is lost on the way. Other commands take none,
   and a line that's garbled or isn't understood changes nothing.
+- **Undo.** It puts the whole game back as it was before your last line that took any turns, whatever
+  free lines came since, except that the hints stay counted, with one more on fuel, and there's no
+  second step. It's refused exactly when there's no such line to take back, the station stored
+  something at that line, or the game has ended, and then it changes nothing.
 - **Docking.** A request to dock succeeds exactly when the docking rule and its three conditions are
   lit, and every lit fear has its answer lit too. No line docks you at any other time. While the
   rule is lit, a refusal names exactly the lit fears whose answers are dark. Otherwise it names none.
 - **Without fuel, you can always win.** There's always a hint, and its move adds a note, stores a
   conclusion or docks. Making the hints' moves, one after another, always ends in docking.
-- **Fuel.** Each turn burns one unit, and nothing else burns any. The turns needed are exactly the
-  fewest in which any play could dock, notes and fears included. Until you dock or quit, the game
-  goes on after a line exactly when some way to dock fits the fuel.
+- **Fuel.** Each turn burns one unit, nothing else burns any, and only `undo` gives any back. The
+  turns needed are exactly the fewest in which any play could dock without an `undo`, notes and fears
+  included. Until you dock or quit, the game goes on after a line exactly when some such way fits the
+  fuel.
 - **Hints on fuel.** A hint's move begins a shortest way, and no shortest way first waits longer.
   Making those moves never lowers your spare, and always docks.
 - **Fuel doesn't change the station.** What it concludes and remembers, which notes you get and how
@@ -109,10 +115,11 @@ These hold for every line that you could type, at any point in any game.
   Its questions have to be yes-or-no ones, apart from those listed there.
 - Which premises it says that an argument lacks, and that the ordinary hints are quick: a new game
   takes at most 25 of them.
-- That the station's words are the same with fuel as without.
+- That the station's words are the same with fuel as without, and the same after an `undo` as if
+  you'd never typed the line.
 - On fuel: that a new game needs 14 turns, which of several equally good lines a hint picks, that a
-  long wait stops at the very turn that loses, which hint a loss recalls, the count of hints, and how
-  the gauge is printed.
+  long wait stops at the very turn that loses, which hint a loss recalls, the count of the hints that
+  you type, and how the gauge is printed.
 - Speed on fuel. A turn's search usually takes a few milliseconds. The slowest reply that a hunt
   through some 400,000 muddled games found was a long wait of 0.4 s, which test/fuel.sh plays.
 - The command line, the opening, the endings, and reading and writing the terminal.
