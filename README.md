@@ -77,21 +77,22 @@ These hold for every line that you could type, at any point in any game.
 - **Turns.** Talking, hailing and `wait` take one turn. `wait for` stops at the first light that
   fits, which may be this one, unless a game on fuel is lost on the way. Other commands take none,
   and a line that's garbled or isn't understood changes nothing.
-- **Undo.** It puts the whole game back as it was before your last line that took any turns, whatever
-  free lines came since, except that the hints stay counted, with one more on fuel, and there's no
-  second step. It's refused exactly when there's no such line to take back, the station stored
-  something at that line, or the game has ended, and then it changes nothing.
+- **Undo** puts the whole game back as it was before your last line that took any turns. Your hints
+  stay counted, with one more on fuel, and you can't go back a second step. It's refused only if
+  there's no line to take back, the station stored a conclusion or a fear at that line, or the game
+  has ended. Then it changes nothing.
 - **Docking.** A request to dock succeeds exactly when the docking rule and its three conditions are
   lit, and every lit fear has its answer lit too. No line docks you at any other time. While the
   rule is lit, a refusal names exactly the lit fears whose answers are dark. Otherwise it names none.
 - **Without fuel, you can always win.** There's always a hint, and its move adds a note, stores a
-  conclusion or docks. Making the hints' moves, one after another, always ends in docking.
+  conclusion or docks. If you do all that each hint says before you ask for the next, you always
+  dock. If you ask again straight after a hint's wait, the hints may keep you waiting for ever.
 - **Fuel.** Each turn burns one unit, nothing else burns any, and only `undo` gives any back. The
-  turns needed are exactly the fewest in which any play could dock without an `undo`, notes and fears
-  included. Until you dock or quit, the game goes on after a line exactly when some such way fits the
-  fuel.
-- **Hints on fuel.** A hint's move begins a shortest way, and no shortest way first waits longer.
-  Making those moves never lowers your spare, and always docks.
+  turns needed are exactly the fewest in which you could dock without an `undo`, counting the notes
+  that you still need and the fears that you have to answer. Until you dock or quit, the game goes on
+  after a line exactly when you have fuel for those turns.
+- **Hints on fuel.** A hint begins a shortest way to dock, and of those, one that starts with the
+  longest wait. Following the hints never lowers your spare, and always docks.
 - **Fuel doesn't change the station.** What it concludes and remembers, which notes you get and how
   it tumbles all follow the same exact rules in both games.
 - **No line crashes or hangs the game,** short of running out of memory or taking 2^63 turns or
@@ -100,9 +101,11 @@ These hold for every line that you could type, at any point in any game.
 ## Where the proofs stop
 - They begin with the command that a line is read as. Which command your words mean is only tested.
   That includes whether a line is garbled, what follows a greeting, whether a line asks to dock, and
-  whether it's faithful to a note. It includes the hints too: a test types every possible hint back,
-  just as it's printed.
-- They end with what a reply quotes. Its wording and its layout on the screen are only tested.
+  whether it's faithful to a note.
+- They end with what a line does to the game, and what the reply quotes. The words and the layout on
+  the screen are only tested, including whether `undo` says that it worked.
+- They cover the move that's worked out for a hint. That `hint` prints that very move, in words that
+  make it when you type them back, is only tested.
 - They take the story in src/facts.stet as given: each fact's topic, first bank and premises, and
   each fear's answer. Tests check those answers, and which first memories the arguments rest on.
 
