@@ -51,3 +51,66 @@ These look deliberate, but each can cost a player a run.
 - **A number that's spelled out is a word of a note.** After `wait for 3`, `ask me`, `ask crew` and
   `wait for 6`, `say seven` repeats note 1, "Tamsin Oyelaran is seven years old", and not note 7. That
   stores the fear that you're an impostor.
+
+## 2027-01-07, again, at c420308
+The code is the same as above, so those two bugs are still open. I looked where that review didn't.
+
+### What I tried
+All of it was on the built program. Only the last two found anything.
+- 500 random games on fuel, each beside the same game without it. I compared the station's words,
+  checked 736 hints against every line that should come before them, and replayed all 433 losses for
+  their sums and their hint. The 212 that came in a wait were replayed a turn at a time.
+- A real terminal: Ctrl-D in the middle of a line, an interrupt, stopping and resuming, a resize, an
+  arrow key and Backspace.
+- 600 ordinary games (32,000 lines), checking replies against `notes`: whether a note that's called
+  dark is dark, each ending's scene and count, and words that a lit conclusion contradicts.
+- Some 70 lines in a player's own words: pronouns, denials, courtesies and the station's name.
+
+### Bugs
+All four are small, and only the second costs a turn.
+
+1. **Only some pronouns are ignored, so a true note is said not to be in the notes.**
+   - Input: `ask crew`, `wait for 3`, `say 1`, `wait for 6`, `say they are missing`. Or `wait for 3`,
+     `ask me`, `say she is seven years old`.
+   - Right answer: it hears "The crew are missing", or "Tamsin Oyelaran is seven years old". README.md
+     says that a note's pronouns are ignored, and these are the right ones.
+   - It did: "That isn't in your notes." With the wrong pronoun, `say you are missing` and
+     `say you are seven years old` are both heard.
+
+2. **A note is heard in words that move its denial.** The last review found a dropped condition.
+   - Input: `wait for 3`, `ask me`, `wait for 1`, `say 4`, `wait for 1`, `ask me`, and then
+     `say Tamsin is never home`, or `say Tamsin is late? Never!`.
+   - Right answer: "That isn't quite what it said", the note, and no turn, as NOTES.md says and as
+     `say Tamsin is never late` gets. Each says the opposite of "Tamsin never left home. She is only
+     late."
+   - It did: it heard the note, and took a turn.
+
+3. **`ask me` isn't understood with a "please" after it.**
+   - Input: `ask me please`, or `ask me again`.
+   - Right answer: it asks about the pilot, since README.md says that a topic goes by keywords.
+     `ask crew please` and `ask about me please` both work.
+   - It did: "You can ask about: me, crew, docking, lifeboat, storm, station."
+
+4. **A colon after a number spoils the command.**
+   - Input: `ask crew`, `say 1:`. Or `wait for 7:`.
+   - Right answer: the same as for `say 1.` and `wait for 7.`. NOTES.md says that punctuation doesn't
+     matter in commands.
+   - It did: "That isn't in your notes", and "You can wait one turn, for a light from 1 to 8, …".
+
+### For the owner to decide
+In the first two, *ready* means after `wait for 3`, `ask me`, `ask crew`, `ask lifeboat`, `say 5`,
+`ask docking`, `say 8`, `say 4`, `ask storm`, `say 16`, `say 12` and `say 20`, when `dock` would win.
+- **A greeting turns an unclear request to dock into a lost turn.** When ready with `--fuel 14`,
+  `Hello Kittiwake Station, may I dock?` is a hail, and loses the game. So does `Hello, can you let me
+  dock?`. Without the "Hello", each is free, and the game says what to type. Two rules in NOTES.md meet
+  here: that such a line is a hail, and that an unclear request takes no turn. "Kittiwake Station" is
+  the name that the opening gives.
+- **It sounds unconvinced when it's convinced.** When ready, `say the berth is free` gets "That bears
+  on docking. But I must hold it myself when you ask to dock." It does hold it, in GRIEF, which is lit.
+- **Addressing the station changes the topic.** `Kittiwake, who am I?` and `ask the station about me`
+  each spend a turn on its hull and its dish, and say nothing of the pilot.
+- **Half a number is heard as all of it.** After `wait for 2` and `ask storm`, `say the storm was one
+  year ago` is shown as "thirty-one years ago (you said)", and stores a conclusion.
+- **An account can deny a lit conclusion.** After `wait for 3`, `ask me`, `wait for 1`, `say 4`, `say 5`
+  and `say 5`, `ask crew` says that all six died together, while "The pilot is Tamsin, of my own crew"
+  is lit. That conclusion isn't among those that NOTES.md has an account go by.
