@@ -375,6 +375,14 @@ test "the hints win a new game" {
   expect game.follow_hints() <= 25
 }
 
+test "after a hint's wait, the next hint is the rest of it" {
+  var game = recognized()
+  expect game.reply_to("hint") == "Try \"wait for 3\", and then \"ask crew\".\n"
+  _ = game.play("wait for 3")
+  expect game.reply_to("hint") == "Try \"ask crew\".\n"
+  expect game.reply_to("ask crew").contains("[7] Six people live aboard me. (NAMES)")
+}
+
 test "the hints win after all three fears have been stirred up" {
   var game = convinced()
   for line in ["wait for 3", "say nearly forty", "ask station", "wait for 1"] {
