@@ -409,6 +409,54 @@ test "whatever has been said, the hints still win" (seed: u64, length: u8) {
   expect game == proved_player
 }
 
+// The lines that a hint says to type, in order.
+fn Game.hinted_lines(edit self) -> List<Text> {
+  hint = @reply_to("hint")
+  parts = hint.split('"').list()
+  List.filled_by(parts.size / 2, at => copy parts[2 * at + 1])
+}
+
+// Asks for a hint before every line, and types just the first thing that it says.
+fn Game.expect_win_line_by_line(edit self) {
+  var lines = @hinted_lines()
+  for _ in 0..80 {
+    _ = @play(lines[0])
+    if @stage != :holding { break }
+
+    next = @hinted_lines()
+    if lines is [_, rest] { expect next == [rest] }
+    lines = next
+  }
+
+  expect @stage == :docked
+}
+
+test "whatever has been said, a hint's wait leads to the rest of it, and so to the berth" (
+  seed: u64,
+  length: u8,
+) {
+  set_time_limit(120s)
+  start = wander(seed, length)
+  for light in Light.all {
+    var game = played(start, ["wait for {light.number()}"])
+    game.expect_win_line_by_line()
+  }
+}
+
+test "on fuel too, a hint's wait leads to the rest of it, and so to the berth" (
+  seed: u64,
+  fuel: Fuel,
+) {
+  set_time_limit(120s)
+  var game = Game.on_fuel(fuel), rng = random.new(seed)
+  for _ in 0..rng.below(20) {
+    next = played(game, [aimless_line(edit rng, game)])
+    if next.stage == :holding { game = next }
+  }
+
+  game.expect_win_line_by_line()
+}
+
 // The printed text with each wrapped row joined to the one that it continues.
 fn unwrapped(text: Str) -> List<Text> {
   text.replace("\n          ", " ").lines().map(line => copy line.trim())

@@ -16,6 +16,43 @@ pub fn Game.win_by_hints(edit self) {
   }
 }
 
+// So does asking for a hint before every line, and typing just the first thing that it says.
+pub fn Game.win_line_by_line(edit self) {
+  proved require @tank is none
+  claim never panics except [count_one]
+  claim terminates
+  claim @stage == :docked
+
+  while @stage != :docked {
+    decreases if @stage == :docked {
+      0
+    } else {
+      2 * left_to_learn(@station, @notebook) + if @is_told_to_wait() { 2 } else { 1 }
+    }
+
+    if @is_told_to_wait() { @wait_as_hinted() } else { @take_hint() }
+  }
+}
+
+fn Game.is_told_to_wait(self) -> Bool {
+  hint.next_move(@station, @notebook).light != @station.light
+}
+
+fn Game.wait_as_hinted(edit self) {
+  proved require @tank is none
+  claim @tank is none and @stage == old @stage
+  claim never panics except [count_one]
+  claim terminates
+  claim @station.memories == (old @station).memories and @notebook == old @notebook
+
+  // After a hint's wait, the hint is the same move, with no wait.
+  claim hint.next_move(@station, @notebook) == hint.next_move(old @station, old @notebook)
+  claim not @is_told_to_wait()
+
+  move = hint.next_move(@station, @notebook)
+  _ = @perform(:wait(:light(move.light)))
+}
+
 fn Game.take_hint(edit self) {
   proved require @tank is none
   claim @tank is none
