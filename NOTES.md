@@ -25,6 +25,7 @@
 13. After an `undo` that works, the game goes on just as if I'd never typed that line, apart from the
     count of hints, and that there's nothing more to take back.
 14. An `undo` that's refused changes nothing.
+15. If I ask for a hint before every line, and type just the first thing that it says, I always dock.
 
 ## Other rules that a player would notice
 - A line carries one statement, for one reply.
@@ -36,6 +37,7 @@
   less those.
 - The first turn that leaves the spare below zero ends the game, with status 0, even in the middle
   of a wait. In place of the status come the sums, and the hint from just before that turn.
+- If I type a hint's wait and ask again, I get the rest of that same hint, with no wait.
 - On fuel, a hint begins a shortest way that first waits longest. Its move is the first of these that
   keeps to a shortest way: `dock`; `ask` me, crew, docking, lifeboat, storm, station; `say` with the
   lowest number.

@@ -85,8 +85,8 @@ These hold for every line that you could type, at any point in any game.
   lit, and every lit fear has its answer lit too. No line docks you at any other time. While the
   rule is lit, a refusal names exactly the lit fears whose answers are dark. Otherwise it names none.
 - **Without fuel, you can always win.** There's always a hint, and its move adds a note, stores a
-  conclusion or docks. If you do all that each hint says before you ask for the next, you always
-  dock. If you ask again straight after a hint's wait, the hints may keep you waiting for ever.
+  conclusion or docks. If you ask again after a hint's wait, you get the same move, with no wait.
+  You always dock, whether you do all that each hint says, or just the first thing.
 - **Fuel.** Each turn burns one unit, nothing else burns any, and only `undo` gives any back. The
   turns needed are exactly the fewest in which you could dock without an `undo`, counting the notes
   that you still need and the fears that you have to answer. Until you dock or quit, the game goes on

@@ -1,7 +1,8 @@
 // Finds a next move toward docking. This is the narrator's work, so it may look into dark banks.
 //
 // Every move that it suggests adds a note or stores a conclusion, or else docks. Neither is ever
-// undone, so following the hints can't go around in a circle.
+// undone, and waiting for a move doesn't change it, so following the hints can't go around in a
+// circle.
 part proofs/hint
 
 import ./facts { Fact }
@@ -50,8 +51,8 @@ data Draw { bank: Bank, route: Route }
 type Planner {
   station: read Station,
   notebook: read Notebook,
-  lights: List<Light>,  // soonest first, so that a tie goes to the shortest wait
-  to_note: Map<Fact, Route> = Map(),  // gets the fact into the notebook
+  lights: List<Light>,
+  to_note: Map<Fact, Route> = Map(),           // gets the fact into the notebook
   to_wake: Map<(Fact, Light), Route> = Map(),  // has it awake in that light, if that can be done
 }
   claim every light: Light { @lights.has(light) }
@@ -77,6 +78,18 @@ pub fn next_move(station: Station, notebook: Notebook) -> Move {
   claim terminates
   claim is_useful(result, station, notebook)
 
+  // The plan is always made from the first light, or a wait could change it. The present light
+  // only picks among its moves, and the one that it picks is still the soonest after its wait.
+  moves = best_moves(station.in_light(sky.first_light), notebook)
+  moves.min_by(move => station.light.turns_until(move.light)) else panic("a plan has a move")
+}
+
+// The first moves of the shortest routes to the berth.
+fn best_moves(station: Station, notebook: Notebook) -> List<Move> {
+  claim never panics
+  claim terminates
+  claim result.size > 0 and every move in result { is_useful(move, station, notebook) }
+
   var planner = Planner { station, notebook, lights: station.light.onward() }
   for at, fact in Fact.all {
     invariant planner.station == station and planner.notebook == notebook
@@ -88,7 +101,8 @@ pub fn next_move(station: Station, notebook: Notebook) -> Move {
   }
 
   routes = planner.lights.filter_map(light => planner.to_dock(light))
-  (shortest(routes) else panic("there's always a way to dock"))[0]
+  best = shortest(routes) else panic("there's always a way to dock")
+  routes.filter(route => route.size == best.size).map(route => route[0])
 }
 
 fn shortest(routes: [Route]) -> Route? {

@@ -42,6 +42,10 @@ pub fn Light.shines_on(self, bank: Bank) -> Bool {
 
 pub fn Light.next(self) -> Light { Light.all[(Int(self) + 1) % Light.all.size] }
 
+pub fn Light.turns_until(self, later: Light) -> Int {
+  (Int(later) - Int(self)).floor_mod(Light.all.size)
+}
+
 // One whole tumble, starting with this light.
 pub fn Light.onward(self) -> List<Light> {
   claim every light: Light { result.has(light) }

@@ -73,6 +73,9 @@ pub fn Station.mind(self) -> Mind {
   Mind { light: @light, memories: @memories.filter(memory => @light.shines_on(memory.bank)) }
 }
 
+// The station as it would be if it drifted to this light.
+pub fn Station.in_light(self, light: Light) -> Station { Station { light, memories: @memories } }
+
 pub fn Station.turn(edit self) {
   claim @light == (old @light).next() and @memories == old @memories
 
