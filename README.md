@@ -92,7 +92,8 @@ These hold for every line that you could type, at any point in any game.
   that you still need and the fears that you have to answer. Until you dock or quit, the game goes on
   after a line exactly when you have fuel for those turns.
 - **Hints on fuel.** A hint begins a shortest way to dock, and of those, one that starts with the
-  longest wait. Following the hints never lowers your spare, and always docks.
+  longest wait. Following the hints never lowers your spare, and always docks, whether you do all
+  that each one says, or just the first thing.
 - **Fuel doesn't change the station.** What it concludes and remembers, which notes you get and how
   it tumbles all follow the same exact rules in both games.
 - **No line crashes or hangs the game,** short of running out of memory or taking 2^63 turns or
@@ -120,9 +121,9 @@ These hold for every line that you could type, at any point in any game.
   takes at most 25 of them.
 - That the station's words are the same with fuel as without, and the same after an `undo` as if
   you'd never typed the line.
-- On fuel: that a new game needs 14 turns, which of several equally good lines a hint picks, that a
-  long wait stops at the very turn that loses, which hint a loss recalls, the count of the hints that
-  you type, and how the gauge is printed.
+- On fuel: that a new game needs 14 turns, which of several equally good lines a hint picks, that it
+  picks the same one after its wait, that a long wait stops at the very turn that loses, which hint a
+  loss recalls, the count of the hints that you type, and how the gauge is printed.
 - Speed on fuel. A turn's search usually takes a few milliseconds. The slowest reply that a hunt
   through some 400,000 muddled games found was a long wait of 0.4 s, which test/fuel.sh plays.
 - The command line, the opening, the endings, and reading and writing the terminal.

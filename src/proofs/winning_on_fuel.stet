@@ -18,6 +18,24 @@ pub fn Game.win_by_hints_on_fuel(edit self) {
   }
 }
 
+// The same goes for a player who asks before every line, and types just the hint's first one.
+pub fn Game.win_line_by_line_on_fuel(edit self) {
+  proved require @stage == :holding and @has_true_gauge()
+  claim never panics except [count_one]
+  claim terminates
+  claim @stage == :docked and @spare() == (old self).spare()
+
+  while @stage != :docked {
+    decreases @tank?.left else 0
+
+    if @tank?.way.first_move.light == @station.light {
+      @take_hint_on_fuel()
+    } else {
+      @wait_as_hinted_on_fuel()
+    }
+  }
+}
+
 pub spec fn Game.spare(self) -> Int? {
   tank = try @tank
   if @stage == :docked { tank.left } else { tank.left - tank.way.turns }
@@ -36,7 +54,35 @@ fn Game.take_hint_on_fuel(edit self) {
 
   way = @tank?.way else panic("a game with a gauge has a tank")
   spec start = @position()
-  spec waits = (Int(way.first_move.light) - Int(start.light)).floor_mod(8)
+  spec waits = @hinted_waits()
+  prove start.light == @station.light
+  @wait_as_hinted_on_fuel()
+
+  proof position.conviction_matches(@position(), @station, @notebook)
+  proof search.talking_keeps_to(way, start, waits)
+  _ = @perform(:talk(way.first_move.prompt))
+  prove @is_on_course((old self).spare()) by {
+    if way.turns - waits > 1 { gauge_shows(self, way.turns - waits - 1) }
+  }
+}
+
+spec fn Game.hinted_waits(self) -> Int {
+  tank = @tank else return 0
+  (Int(tank.way.first_move.light) - Int(@station.light)).floor_mod(8)
+}
+
+fn Game.wait_as_hinted_on_fuel(edit self) {
+  proved require @stage == :holding and @has_true_gauge()
+  claim never panics except [count_one]
+  claim terminates
+  claim @stage == :holding and @is_on_course((old self).spare())
+  claim @position() == (old self).position().drifted((old self).hinted_waits())
+  claim (@tank?.left else 0) == ((old @tank)?.left else 0) - (old self).hinted_waits()
+  claim @notebook == old @notebook
+
+  way = @tank?.way else panic("a game with a gauge has a tank")
+  spec start = @position()
+  spec waits = @hinted_waits()
   prove start.light == @station.light
   _ = @perform(:wait(:light(way.first_move.light)))
 
@@ -45,14 +91,6 @@ fn Game.take_hint_on_fuel(edit self) {
   prove 0 <= waited <= waits and (waited == waits or @stage is :stranded(_))
   proof search.waiting_keeps_to(way, start, waited)
   proof gauge_shows(self, way.turns - waited)
-  prove @stage == :holding and @is_on_course((old self).spare())
-
-  proof position.conviction_matches(@position(), @station, @notebook)
-  proof search.talking_keeps_to(way, start, waits)
-  _ = @perform(:talk(way.first_move.prompt))
-  prove @is_on_course((old self).spare()) by {
-    if way.turns - waits > 1 { gauge_shows(self, way.turns - waits - 1) }
-  }
 }
 
 proof fn gauge_shows(game: Game, turns: Int) {
