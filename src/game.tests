@@ -127,6 +127,30 @@ test "a question, a note or a request after a greeting is heard, and any other s
   }
 }
 
+const how_to_dock =
+  "To ask for the berth, type \"dock\". To hear the rules, type \"ask docking\".\n"
+
+// Expects that the line gets this reply and the status, and changes nothing.
+fn Game.expect_refusal(edit self, line: Str, reply: Str) {
+  before = copy self
+  expect @play(line) == reply + before.closing()
+  expect self == before
+}
+
+test "a greeting before an unclear request doesn't lose a game that dock would win" {
+  var game = played(Game.on_fuel(14), best_play[..best_play.size - 1])
+  game.expect_refusal("Hello Kittiwake Station, may I dock?", how_to_dock)
+  game.expect_refusal("Hello, can you let me dock?", how_to_dock)
+  expect game.play("dock").ends_with("Fuel left: 0. Hints taken: 0.\n")
+}
+
+test "other greetings take their turns, and undo passes over one that's refused" {
+  var game = after(["hello, I am Tamsin", "hi, wait 1", "Hello, how do I dock?"])
+  expect game == after(["hello", "hello", "ask docking"])
+  game.expect_refusal("Hi there, I'd love to dock", how_to_dock)
+  expect game.reply_to("undo") == taken_back and game.station.light == :fond
+}
+
 const garbled = "The radio garbles that line. Type it again in plain words.\n"
 
 test "a stray key doesn't repeat a note, quit or hail" {
