@@ -161,11 +161,21 @@ const sample_lines = [
   "there",
 ]
 
-// What a line should mean if it's a greeting, at most one form of address, and then the rest.
-fn meaning_after_greeting(line: Str, rest: Str) -> Command {
-  if is_request_to_dock(words.split(line)) { return :talk(:dock) }
-  alone = read(rest) catch _ { return :hello }
-  if alone is :talk(_) { alone } else { :hello }
+type Reading = understood(Command) | refused(Confusion)
+
+fn reading_of(line: Str) -> Reading {
+  :understood(read(line) catch confusion { return :refused(confusion) })
+}
+
+// How a line should be read if it's a greeting, at most one form of address, and then the rest.
+fn reading_after_greeting(line: Str, rest: Str) -> Reading {
+  if is_request_to_dock(words.split(line)) { return :understood(:talk(:dock)) }
+
+  alone = reading_of(rest)
+  match alone {
+    :understood(:talk(_)) | :refused(:unclear_request | :misquoted(_)) => alone
+    else => :understood(:hello)
+  }
 }
 
 fn expect_greetings_before(rest: Str) {
@@ -175,16 +185,18 @@ fn expect_greetings_before(rest: Str) {
       if address == "" and words.split(rest) is ["there" | "station" | "kittiwake", ..] { continue }
 
       line = "{greeting}{address}, {rest}"
-      expect (line, read(line)) == (line, meaning_after_greeting(line, rest))
+      expect (line, reading_of(line)) == (line, reading_after_greeting(line, rest))
     }
   }
 }
 
-test "a greeting gives way to a question, a note or a request to dock, and to no other kind of line" {
+test "a greeting gives way just to a question, a note, a request to dock or a near miss" {
   for rest in sample_lines { expect_greetings_before(rest) }
 }
 
-test "a greeting gives way to any words that would ask, repeat or dock alone" (picks: List<u8>) {
+test "a greeting gives way to any words that would ask, repeat or dock alone, or nearly would" (
+  picks: List<u8>,
+) {
   vocabulary = sample_lines.flat_map(line => words.split(line)) + ["kittiwake", "?"]
   rest = picks.first_items(5).map(pick => vocabulary[Int(pick) % vocabulary.size])
   expect_greetings_before(rest.join(" "))

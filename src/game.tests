@@ -110,7 +110,7 @@ test "a condition of the docking rule isn't taken for the rule" {
   expect game.turns == 1
 }
 
-test "a question, a note or a request after a greeting is heard, and any other such line hails" {
+test "a question, a note or a request after a greeting is read as if it were alone" {
   var game = Game(), plain = Game()
   for (line, meaning) in [
     ("Hello, where is everyone?", "ask crew"),
@@ -121,7 +121,7 @@ test "a question, a note or a request after a greeting is heard, and any other s
     ("Hail Kittiwake, every cabin is cold and empty", "say 1"),
     ("Hello, may I dock?", "dock"),
     ("Hello there, may I dock?", "dock"),
-    ("Hello there, I don't want to dock", "hello"),
+    ("Hello there, I don't want to dock", "I don't want to dock"),
   ] {
     expect game.play(line) == plain.play(meaning)
   }
