@@ -18,7 +18,7 @@
 8. I can repeat only what the station has said, and each of my notes is something that it holds.
 9. It never takes up a fear while a lit conclusion contradicts it. "The pilot is Tamsin" contradicts
    "The pilot is an impostor". "The lifeboat made port" and "I saved them" contradict "I killed them".
-10. A garbled line changes nothing.
+10. A line that's garbled or refused changes nothing, and `undo` passes over it.
 11. A game on fuel goes on exactly as long as some way to dock fits the fuel. Following its hints
     never lowers my spare, and always docks.
 12. Fuel changes nothing of what the station says, concludes or remembers, or of how it tumbles.
@@ -76,7 +76,9 @@
   One word alone just names the note.
 - An opening "hello", "hi" or "hail" is taken off, with one "there", "station" or "Kittiwake" straight
   after it. If the rest, typed alone, would ask about a topic, repeat a note or ask to dock, the line
-  does that. Any other line that opens so is a hail, even if the rest isn't understood.
+  does that. If it would get "To ask for the berth…" or "That isn't quite what it said…", the line
+  gets that, and takes no turn. Any other line that opens so is a hail, even if the rest isn't
+  understood.
 - A line asks to dock only if it's a plain request, such as "may I dock?", with at most a greeting,
   an introduction or a "please". If it's unclear, the game says what to type, and takes no turn.
 - A line is garbled if it has a control character other than a tab or a carriage return, anything

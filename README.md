@@ -35,7 +35,8 @@ story, it can conclude some terrible things.
 | `hint`, `help`, `quit` | get a next move, read the instructions, or leave |
 
 The last three rows cost no turn. Nor does a line that the radio garbles, such as `say -1` or one
-with a stray key's code in it.
+with a stray key's code in it, or an unclear request to dock or a misquoted note, even after a
+greeting.
 
 `undo` goes back one step, which may be the whole of a long wait. The station never forgets, so you
 can't take back a line at which it stored a conclusion, even a fear. Nor can you take back the line

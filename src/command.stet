@@ -56,8 +56,13 @@ pub fn parse(line: Str, notebook: Notebook) -> Command {
   whole = parse_words(typed, line, notebook)
   if whole != :hello { return whole }
 
-  // A greeting gives way to a question, a note or a request to dock, and to nothing else.
-  rest = parse_words(after_greetings(typed), line, notebook) catch _ { return :hello }
+  // A greeting gives way to a question, a note or a request to dock, and to nothing else. That
+  // includes a misquoted note and an unclear request, which are refused as they would be alone.
+  rest = parse_words(after_greetings(typed), line, notebook) catch confusion {
+    if confusion is :unclear_request | :misquoted(_) { fail confusion }
+    return :hello
+  }
+
   if rest is :talk(_) { rest } else { :hello }
 }
 
