@@ -151,6 +151,21 @@ test "other greetings take their turns, and undo passes over one that's refused"
   expect game.reply_to("undo") == taken_back and game.station.light == :fond
 }
 
+const how_to_wait = "To wait one turn, type \"wait\". To wait for a light, type \"wait for 7\".\n"
+
+test "a wait with just a number burns no fuel, and says what to type" {
+  var game = played(Game.on_fuel(20), ["wait"])
+  for line in ["wait 1", "W 7", "wait 12"] { game.expect_refusal(line, how_to_wait) }
+  expect game.play("wait").ends_with("Fuel 18, 6 to spare --\n")
+}
+
+test "other waits drift, and undo passes over one with just a number" {
+  var game = after(["wait light 4", "wait until 5", "wait grief"])
+  expect game.turns == 3 + 1 + 7
+  game.expect_refusal("wait 4", how_to_wait)
+  expect game.reply_to("undo") == taken_back and game.station.light == :haunted
+}
+
 const garbled = "The radio garbles that line. Type it again in plain words.\n"
 
 test "a stray key doesn't repeat a note, quit or hail" {
