@@ -166,6 +166,28 @@ test "other waits drift, and undo passes over one with just a number" {
   expect game.reply_to("undo") == taken_back and game.station.light == :haunted
 }
 
+test "no number is guessed at when it's all that follows a wait" (number: u64, zeros: u8) {
+  var game = after(["ask crew"])
+  for digits in [
+    "{number}",
+    "{number % 10}",
+    "{"0".repeat(zeros)}{number}",
+    "{number}".repeat(30),
+  ] {
+    for (opening, closing) in [("wait ", ""), ("w ", ""), ("  WAIT, [", "]."), ("W…", "?")] {
+      game.expect_refusal(opening + digits + closing, how_to_wait)
+    }
+  }
+}
+
+test "a wait goes to any light that's named by more than a number" {
+  light = each(Light.all)
+  number = light.number()
+  for rest in ["for {number}", "until {number}", "light {number}", "{number} light", light.name] {
+    for verb in ["wait", "w"] { expect after(["{verb} {rest}"]).station.light == light }
+  }
+}
+
 const garbled = "The radio garbles that line. Type it again in plain words.\n"
 
 test "a stray key doesn't repeat a note, quit or hail" {
