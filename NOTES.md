@@ -49,6 +49,8 @@
   another bank has. Every refusal has the same words, and none falls back on an earlier line.
 - `undo` has to be the line's only word. As with other commands, capitals and punctuation don't
   matter, and after a greeting it's a hail.
+- `wait` or `w` with any number in digits, and no other word, is refused. `wait light 4`,
+  `wait until 5` and `wait grief` all wait.
 - `sky` shows the lights that I drifted past, since I watched them go by.
 - The station thinks only about what the line brings up, and takes one step at a time. Waiting draws
   no conclusions.

@@ -38,6 +38,8 @@ The last three rows cost no turn. Nor does a line that the radio garbles, such a
 with a stray key's code in it, or an unclear request to dock or a misquoted note, even after a
 greeting.
 
+`wait 3` could mean three turns or light 3, so the game takes no turn, and says what to type.
+
 `undo` goes back one step, which may be the whole of a long wait. The station never forgets, so you
 can't take back a line at which it stored a conclusion, even a fear. Nor can you take back the line
 that ends the game.

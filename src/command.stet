@@ -26,6 +26,7 @@ pub type Confusion =
   | unknown_line
   | unknown_topic
   | unknown_wait
+  | unclear_wait
   | unclear_request
   | not_in_notes
   | several_numbers
@@ -176,6 +177,9 @@ fn find_note(phrase: [Text], notebook: Notebook) -> Fact {
 }
 
 fn parse_until(typed: [Text]) -> Until {
+  // A number alone could mean that many turns, or that light.
+  if typed is [word] and is_number(word) { fail Confusion.unclear_wait }
+
   match typed.filter(word => word is not "for" | "until" | "light") {
     [] => :next_turn
     [word] => {

@@ -74,6 +74,7 @@ pub fn explain(confusion: Confusion, notebook: Notebook) -> Text {
     )
     :unknown_topic => "You can ask about: me, crew, docking, lifeboat, storm, station.\n"
     :unknown_wait => "You can wait one turn, for a light from 1 to 8, or for a bank by its name.\n"
+    :unclear_wait => "To wait one turn, type \"wait\". To wait for a light, type \"wait for 7\".\n"
     :unclear_request =>
       "To ask for the berth, type \"dock\". To hear the rules, type \"ask docking\".\n"
     :not_in_notes => "That isn't in your notes. You can only use what the station has said.\n"
