@@ -188,6 +188,41 @@ test "a wait goes to any light that's named by more than a number" {
   }
 }
 
+const not_quite = "That isn't quite what it said. If you mean this, use its number.\n"
+
+test "a note isn't heard without its until" {
+  var game = after(["ask lifeboat"])
+  note = "      [2] The lifeboat won't launch until everyone is strapped in."
+  game.expect_refusal("say the lifeboat won't launch", "{not_quite}{note} (noted)\n")
+  expect game.play("say the lifeboat is gone").contains("in lock four. (you said)")
+  for line in ["say the lifeboat won't launch until everyone is strapped in", "say launch"] {
+    expect game.play(line).contains("{note} (you said)")
+  }
+}
+
+test "a note isn't heard without its if, even after a greeting" {
+  var game = after(["ask lifeboat", "wait for 6", "ask docking"])
+  note = "      [3] Crew may dock, if the berth is free and I am safe to be near. (noted)\n"
+  for line in ["say crew may dock", "Hello, crew may dock"] {
+    game.expect_refusal(line, not_quite + note)
+  }
+
+  expect game.play("Crew may dock if the berth is free and you are safe to be near")
+    .starts_with("\"That bears on docking.")
+}
+
+test "a note with a never is heard only in full, and undo passes over the other tries" {
+  var game = played(recognized(), ["wait for 1", "ask me", "wait"])
+  note = "      [9] Tamsin never left home. She is only late. (noted)\n"
+  for phrase in ["Tamsin is never home", "Tamsin is late? Never!", "Tamsin never left home"] {
+    game.expect_refusal("say {phrase}", not_quite + note)
+  }
+
+  expect game.reply_to("undo") == taken_back and game.station.light == :curious
+  expect game.reply_to("say Tamsin never left home, she is only late")
+    == "\"Yes, but I've used that clue. Have you got another?\"\n"
+}
+
 const garbled = "The radio garbles that line. Type it again in plain words.\n"
 
 test "a stray key doesn't repeat a note, quit or hail" {
