@@ -30,7 +30,8 @@ test "a note is repeated by its number or its words" {
     each("say 1", "1", "say note 1", " SAY  [1] ", "you said the cabins are empty", "empty cabins")
   ) == :talk(:repeat(:cabins))
   expect read("say 04:12") == :talk(:repeat(:door))
-  expect read(each("say the berth", "crew may dock")) == :talk(:repeat(:rule))
+  expect read("say the berth") == :talk(:repeat(:rule))
+  expect read("crew may dock") fails :misquoted(:rule)
   expect read("say lock four") fails :several_matches([:muster, :door])
   expect read(each("say 1 and 2", "1 2")) fails :several_numbers
 }
@@ -221,11 +222,15 @@ table Caveat | fact: Fact | word: Str | over: Str {
   abandoned  | :abandoned | "never"   | "to call"
 }
 
-// Whether the phrase is heard as this fact, when there's no other note that it could mean.
-fn repeats(phrase: Str, fact: Fact) -> Bool {
+// How the phrase is read, when there's no other note that it could mean.
+fn reading_with(phrase: Str, fact: Fact) -> Reading {
   var notebook = Notebook()
   notebook.record(Memory { fact, bank: :log })
-  (parse("say {phrase}", notebook) catch _ { return false }) == :talk(:repeat(fact))
+  :understood(parse("say {phrase}", notebook) catch confusion { return :refused(confusion) })
+}
+
+fn repeats(phrase: Str, fact: Fact) -> Bool {
+  reading_with(phrase, fact) == :understood(:talk(:repeat(fact)))
 }
 
 test "no choice of a note's words asserts what the note denies or leaves open" (picks: u16) {
@@ -252,12 +257,75 @@ test "a note's denial can't be moved onto what the note affirms" {
   expect not repeats(phrase, fact)
 }
 
-test "a note can still be named by any one keyword, or repeated as far as any word" {
+// The notes with "if", "until" or "never" in them, and the words that they can't do without.
+table Strict | fact: Fact | needed: Str {
+  rule       | :rule      | "crew may dock if berth free and am safe to be near"
+  held       | :held      | "berth held for lifeboat until makes port"
+  strapped   | :strapped  | "lifeboat won't launch until everyone strapped in"
+  late       | :late      | "tamsin never left home she only late"
+  abandoned  | :abandoned | "they left and chose never to call"
+}
+
+test "any one keyword names a note, and one that isn't strict can be repeated as far as any word" {
   fact = each(Fact.all)
+  is_strict = Strict.all.any(strict => strict.fact == fact)
   statement = words.split(fact.statement)
   for at, word in statement {
     if not words.keywords([word]).is_empty() {
-      expect repeats(word, fact) and repeats(statement[..at + 1].join(" "), fact)
+      expect repeats(word, fact) and repeats("the {word}", fact)
+      if not is_strict { expect repeats(statement[..at + 1].join(" "), fact) }
     }
+  }
+}
+
+test "won't is one word, and names its note" { expect repeats(each("won't", "Won’t!"), :strapped) }
+
+// Two or more of the note's words have to be heard if they're all of it in order, and else refused.
+fn Strict.expect_reading(self, phrase: [Str]) {
+  if phrase.size < 2 { return }
+
+  said = phrase.join(" ")
+  expected: Reading = if said == @needed {
+    :understood(:talk(:repeat(@fact)))
+  } else {
+    :refused(:misquoted(@fact))
+  }
+
+  dressed_up = "That {phrase.join(", the ").upper_ascii().replace("BERTH", "BERTHS")}, it is!"
+  for line in [said, dressed_up] { expect (line, reading_with(line, @fact)) == (line, expected) }
+}
+
+test "a strict note is refused in any part, or with any word left out, moved or said twice" {
+  strict = each(Strict.all)
+  whole = strict.needed.split(' ').list()
+  for from in 0..whole.size {
+    others = whole[..from] + whole[from + 1..]
+    strict.expect_reading(others)
+    for to in 0..whole.size {
+      strict.expect_reading(whole[from..max(from, to + 1)])
+      strict.expect_reading(others[..to] + [whole[from]] + others[to..])
+      strict.expect_reading(whole[..to] + [whole[from]] + whole[to..])
+    }
+  }
+}
+
+test "a strict note is heard in no other choice or order of its words" (picks: List<u8>) {
+  for strict in Strict.all {
+    whole = strict.needed.split(' ').list()
+    strict.expect_reading(picks.map(pick => whole[Int(pick) % whole.size]))
+  }
+}
+
+test "\"you are\" may stand for \"I am\", but only in its place" {
+  for (opening, subject, is_heard) in [
+    ("", "you are", true),
+    ("you are", "you are", true),
+    ("you are", "I am", true),
+    ("", "you are, I am", true),
+    ("", "", false),
+    ("you are", "", false),
+  ] {
+    phrase = "{opening} crew may dock if the berth is free and {subject} safe to be near"
+    expect (phrase, repeats(phrase, :rule)) == (phrase, is_heard)
   }
 }
