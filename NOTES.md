@@ -73,9 +73,12 @@
   Its question may name the cabins, the lifeboat, the berth or signing out, but no other detail from
   a dark bank. The advice in brackets after that question, the notes and the hints are the pilot's
   or the narrator's, and may speak of dark banks.
-- A note can be repeated by some of its words. If they drop or move its denial or its condition, as
-  "I called" does with "Nobody has ever called", the game shows the note instead, and takes no turn.
-  One word alone just names the note.
+- One word alone, or with "the" before it, just names a note. "Won't" is one word.
+- A note with "if", "until" or "never" in it is otherwise heard only by its number, or in full and in
+  order. "You are" may stand for "I am", but "am" can't just be left out. Any other words that pick
+  out just that note get "That isn't quite what it said…" with the note, and take no turn.
+- Any other note can be repeated by some of its words. If they drop or move its denial, as "I called"
+  does with "Nobody has ever called", they get that same reply.
 - An opening "hello", "hi" or "hail" is taken off, with one "there", "station" or "Kittiwake" straight
   after it. If the rest, typed alone, would ask about a topic, repeat a note or ask to dock, the line
   does that. If it would get "To ask for the berth…" or "That isn't quite what it said…", the line

@@ -48,6 +48,15 @@ It follows only a little English. A question's topic goes by keywords, so `what 
 taken to be about you, the pilot. A note's pronouns are ignored, so `you are missing` repeats "The
 crew are missing".
 
+A note with "if", "until" or "never" in it is heard only by its number, by one word alone, or in full
+and in order. Capitals, punctuation, plurals and little words such as "the" don't matter, and "you
+are" may stand for "I am". Other words that pick it out, even faithful ones, get "That isn't quite
+what it said", and take no turn.
+
+That rule covers only those notes. Any other is heard by some of its words, in any order, so long as
+they keep its denial, if it has one. So it can still be heard in words that mean something else:
+`say the storm was one year ago` repeats "The debris storm was thirty-one years ago".
+
 ## A visit on fuel
 The ordinary game can't be lost. With `--fuel N`, from 14 to 99, every turn burns one unit, even a
 turn of waiting, and 14 is just enough.

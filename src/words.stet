@@ -42,35 +42,52 @@ pub fn keywords(words: [Text]) -> List<Text> {
   words.filter(word => not fillers.has(word)).map(word => copy word.trim_suffix("s"))
 }
 
-// Each of these denies the rest of its sentence, or makes it a condition. The "t" is from "n't".
-const qualifiers = split("nobody never t gone if until")
+// A statement with one of these has to be said in full, since a part can mean something else.
+const strict_words = split("if until never")
 
-// Whether a phrase that's made of the statement's words says something else, by dropping or moving
-// a qualifier, as "I called" does with "Nobody has ever called". A lone word only names a
+// Each of these denies the rest of its sentence. The "t" is from "n't".
+const denials = split("nobody t gone")
+
+// Whether a phrase that's made of the statement's words isn't all of a strict one, or drops or
+// moves a denial, as "I called" does with "Nobody has ever called". A lone word only names a
 // statement.
 pub fn misquotes(phrase: [Text], statement: Str) -> Bool {
-  if phrase is [_] | ["the", _] { return false }
+  if phrase is [_] | ["the", _] | ["won", "t"] { return false }
+
+  whole = keywords(split(statement))
+  if whole.any(word => strict_words.has(word)) { return not is_in_full(phrase, whole) }
 
   said = keywords(phrase)
   for sentence in statement.split('.') {
     original = keywords(split(sentence))
     for at, word in original {
-      if qualifiers.has(word) and not keeps_qualifier(said, word, original[at + 1..]) {
-        return true
-      }
+      if denials.has(word) and not keeps_denial(said, word, original[at + 1..]) { return true }
     }
   }
 
   false
 }
 
-// Whether none of the qualified words is said ahead of the qualifier, and no other word comes next.
-fn keeps_qualifier(said: [Text], qualifier: Text, qualified: [Text]) -> Bool {
-  at = said.find(qualifier) else said.size
-  if said[..at].any(word => qualified.has(word)) { return false }
+// Whether the phrase has just these keywords, in order. "You are" may stand for "I am".
+fn is_in_full(phrase: [Text], whole: [Text]) -> Bool {
+  if keywords(phrase) == whole { return true }
+
+  var said = List<Text>()
+  for at, word in phrase {
+    is_for_am = whole.get(said.size) == "am" and phrase[..at + 1] is [.., "you", "are"]
+    if is_for_am { said.push("am") } else { said.append(keywords([word])) }
+  }
+
+  said == whole
+}
+
+// Whether none of the denied words is said ahead of the denial, and no other word comes next.
+fn keeps_denial(said: [Text], denial: Text, denied: [Text]) -> Bool {
+  at = said.find(denial) else said.size
+  if said[..at].any(word => denied.has(word)) { return false }
 
   next = said.get(at + 1) else return true
-  qualified.has(next)
+  denied.has(next)
 }
 
 expect split("At 04:12, I opened: lock-four!") == ["at", "04:12", "i", "opened", "lock", "four"]
