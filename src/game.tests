@@ -655,6 +655,7 @@ test "questions alone never convince it" (topics: List<Topic>) {
 }
 
 const taken_back = "You take it back.\n"
+const too_late = "You can't take that back: the station drew a conclusion from it.\n"
 
 fn Game.expect_no_undo(edit self) {
   before = copy self
@@ -717,6 +718,16 @@ test "undo doesn't erase a conclusion, a second copy of one or a fear" {
   expect game.play("ask me").contains("would be thirty-eight by now. (stored in NAMES)")
   game.expect_no_undo()
   expect game.play(line).contains(stored)
+  game.expect_no_undo()
+}
+
+test "undo gives a conclusion as its reason just while that line is the last to take a turn" {
+  var game = played(Game.on_fuel(24), ["wait for 4", "ask storm"])
+  game.expect_refusal("undo", too_late)
+  _ = game.play("why 5")
+  game.expect_refusal("undo", too_late)
+  _ = game.play("wait")
+  expect game.reply_to("undo") == taken_back
   game.expect_no_undo()
 }
 
