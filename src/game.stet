@@ -319,6 +319,10 @@ fn Game.count_hint(edit self) {
 fn Game.undo(edit self) -> Text {
   claim undoes(old self, self)
 
+  // It says that there's nothing to take back only when that's so.
+  claim (result == narration.nothing_to_take_back)
+    == (old @earlier is none or old @stage != :holding)
+
   earlier = copy @earlier else return narration.nothing_to_take_back
   if @stage != :holding { return narration.nothing_to_take_back }
 

@@ -658,9 +658,7 @@ const taken_back = "You take it back.\n"
 const too_late = "You can't take that back: the station drew a conclusion from it.\n"
 
 fn Game.expect_no_undo(edit self) {
-  before = copy self
-  expect @play("undo") == "There's nothing that you can take back.\n" + before.closing()
-  expect self == before
+  @expect_refusal("undo", "There's nothing that you can take back.\n")
 }
 
 test "undo is refused until a line has taken a turn" {
@@ -716,9 +714,9 @@ test "undo doesn't erase a conclusion, a second copy of one or a fear" {
 
   var game = played(each(Game(), Game.on_fuel(24)), ["wait for 3"])
   expect game.play("ask me").contains("would be thirty-eight by now. (stored in NAMES)")
-  game.expect_no_undo()
+  game.expect_refusal("undo", too_late)
   expect game.play(line).contains(stored)
-  game.expect_no_undo()
+  game.expect_refusal("undo", too_late)
 }
 
 test "undo gives a conclusion as its reason just while that line is the last to take a turn" {
@@ -749,6 +747,19 @@ test "undo doesn't bring back a game that has ended" {
   game.expect_no_undo()
 }
 
+const free_lines = [
+  "hint",
+  "notes",
+  "sky",
+  "why 2",
+  "xyzzy",
+  "undo é",
+  "",
+  "wait 1",
+  "hi, can you let me dock?",
+  "say lifeboat launch",
+]
+
 // The plain game is never given an undo or a line that's taken back, and whether a line can be
 // taken back is read from the screen.
 test "a game with undos reads just like one without the lines that they took back" (
@@ -757,11 +768,12 @@ test "a game with undos reads just like one without the lines that they took bac
 ) {
   set_time_limit(120s)
   var game = fuel.map(amount => Game.on_fuel(amount)) else Game()
-  var plain = copy game, without_last: Game? = none, hints = 0, rng = random.new(seed)
+  var plain = copy game, without_last: Game? = none, has_stored = false
+  var hints = 0, rng = random.new(seed)
   for _ in 0..40 {
     line = match rng.below(8) {
       0 | 1 => "undo"
-      2 => copy ["hint", "notes", "sky", "why 2", "xyzzy", "undo é", ""][rng.below(7)]
+      2 => copy free_lines[rng.below(free_lines.size)]
       3 => copy ["hello", "dock", "wait for {1 + rng.below(8)}"][rng.below(3)]
       else => aimless_line(edit rng, plain)
     }
@@ -772,12 +784,15 @@ test "a game with undos reads just like one without the lines that they took bac
       expect game.play(line) == text
       if line == "hint" { hints += 1 }
       if not text.ends_with(before.status()) {
-        without_last = if text.contains("(stored in ") { none } else { before }
+        has_stored = text.contains("(stored in ")
+        without_last = if has_stored { none } else { before }
       }
     } else if without_last.take() is some(kept) {
       plain = kept
       hints += 1
       expect game.play(line) == taken_back + plain.status()
+    } else if has_stored {
+      game.expect_refusal("undo", too_late)
     } else {
       game.expect_no_undo()
     }
