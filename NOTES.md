@@ -1,11 +1,7 @@
 # Notes
 
 ## Open questions
-- **Should `undo` take back a line at which the station stored a conclusion or a fear?** The ticket
-  "Take back a slip" asks to take back any line that took turns. But that would erase a memory, which
-  rule 2 forbids, and the ticket doesn't name that rule. So the rule stands, and just that `undo` is
-  refused, as after `wait for 3` and `ask me`. The cost is that a slip that stirs up a fear can't be
-  mended. To allow it, give rule 2 an exception, and drop the test of the memories in `Game.undo`.
+None.
 
 ## Rules that must always hold
 1. The station reasons only from its lit banks and the line that I've just said.
@@ -46,7 +42,9 @@
 - `undo` takes back the whole of my last line that took any turns, passes over lines that took none,
   and takes no turn itself. It's refused at the start, after an `undo` with no turn since, once the
   game has ended, and if the station stored anything at that line, even a copy of a conclusion that
-  another bank has. Every refusal has the same words, and none falls back on an earlier line.
+  another bank has. No refusal falls back on an earlier line.
+- When a stored conclusion or fear is the reason, `undo` says "You can't take that back: the station
+  drew a conclusion from it." Its other refusals say "There's nothing that you can take back."
 - `undo` has to be the line's only word. As with other commands, capitals and punctuation don't
   matter, and after a greeting it's a hail.
 - `wait` or `w` with any number in digits, and no other word, is refused. `wait light 4`,

@@ -41,8 +41,8 @@ greeting.
 `wait 3` could mean three turns or light 3, so the game takes no turn, and says what to type.
 
 `undo` goes back one step, which may be the whole of a long wait. The station never forgets, so you
-can't take back a line at which it stored a conclusion, even a fear. Nor can you take back the line
-that ends the game.
+can't take back a line at which it stored a conclusion, even a fear, and `undo` tells you so. Nor
+can you take back the line that ends the game.
 
 It follows only a little English. A question's topic goes by keywords, so `what is your name?` is
 taken to be about you, the pilot. A note's pronouns are ignored, so `you are missing` repeats "The
@@ -116,7 +116,7 @@ These hold for every line that you could type, at any point in any game.
   That includes whether a line is garbled, what follows a greeting, whether a line asks to dock, and
   whether it's faithful to a note.
 - They end with what a line does to the game, and what the reply quotes. The words and the layout on
-  the screen are only tested, including whether `undo` says that it worked.
+  the screen are only tested, including whether `undo` says that it worked, or why it didn't.
 - They cover the move that's worked out for a hint. That `hint` prints that very move, in words that
   make it when you type them back, is only tested.
 - They take the story in src/facts.stet as given: each fact's topic, first bank and premises, and

@@ -327,7 +327,7 @@ fn Game.undo(edit self) -> Text {
   if @stage != :holding { return narration.nothing_to_take_back }
 
   // No memory is ever erased, so a line at which the station stored one has to stand.
-  if earlier.station.memories != @station.memories { return narration.nothing_to_take_back }
+  if earlier.station.memories != @station.memories { return narration.conclusion_stands }
 
   self = Game { ..earlier.value, hints_taken: @hints_taken }
   @count_hint()

@@ -50,6 +50,7 @@ pub const help = """
   """
 
 pub const nothing_to_take_back = "There's nothing that you can take back.\n"
+pub const conclusion_stands = "You can't take that back: the station drew a conclusion from it.\n"
 pub const farewell = "You back away. Behind you, the station goes on turning.\n"
 
 pub fn loss(shortfall: Shortfall, notebook: Notebook) -> Text {
