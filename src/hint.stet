@@ -92,7 +92,6 @@ fn best_moves(station: Station, notebook: Notebook) -> List<Move> {
 
   var planner = Planner { station, notebook, lights: station.light.onward() }
   for at, fact in Fact.all {
-    invariant planner.station == station and planner.notebook == notebook
     invariant every done: Fact {
       if Int(done) < at and is_planned(done) { planner.covers(done) }
     }

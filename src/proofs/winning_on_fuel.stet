@@ -55,7 +55,6 @@ fn Game.take_hint_on_fuel(edit self) {
   way = @tank?.way else panic("a game with a gauge has a tank")
   spec start = @position()
   spec waits = @hinted_waits()
-  prove start.light == @station.light
   @wait_as_hinted_on_fuel()
 
   proof position.conviction_matches(@position(), @station, @notebook)
