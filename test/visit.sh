@@ -43,3 +43,14 @@ greetings() { yes 'hi there' | head -n 1000000 | tr '\n' ' '; }
 grep -q 'Every cabin is cold and empty. (EYES)' out
 grep -q '^The radio garbles that line' out
 tail -n 2 out | grep -q '^-- Light 2 of 8'
+
+# A note is heard in full among a million little words, and a wait's number may have any length.
+{
+  printf 'ask docking\nsay crew may dock if the berth is free and '
+  yes 'you are' | head -n 500000 | tr '\n' ' '
+  printf 'safe to be near\nwait '
+  yes 1 | head -n 5000000 | tr -d '\n'
+  echo
+} | timeout 60 "$PROGRAM" > out
+grep -q '^To wait one turn, type "wait"' out
+tail -n 2 out | grep -q '^-- Light 3 of 8'
