@@ -14,13 +14,13 @@ None.
 8. I can repeat only what the station has said, and each of my notes is something that it holds.
 9. It never takes up a fear while a lit conclusion contradicts it. "The pilot is Tamsin" contradicts
    "The pilot is an impostor". "The lifeboat made port" and "I saved them" contradict "I killed them".
-10. A line that's garbled or refused changes nothing, and `undo` passes over it.
+10. A line that's garbled, unclear or a misquoted note changes nothing, and `undo` passes over it.
 11. A game on fuel goes on exactly as long as some way to dock fits the fuel. Following its hints
     never lowers my spare, and always docks.
 12. Fuel changes nothing of what the station says, concludes or remembers, or of how it tumbles.
 13. After an `undo` that works, the game goes on just as if I'd never typed that line, apart from the
     count of hints, and that there's nothing more to take back.
-14. An `undo` that's refused changes nothing.
+14. An `undo` that's refused changes nothing, and a later `undo` passes over it.
 15. If I ask for a hint before every line, and type just the first thing that it says, I always dock.
 
 ## Other rules that a player would notice

@@ -113,8 +113,8 @@ These hold for every line that you could type, at any point in any game.
 
 ## Where the proofs stop
 - They begin with the command that a line is read as. Which command your words mean is only tested.
-  That includes whether a line is garbled, what follows a greeting, whether a line asks to dock, and
-  whether it's faithful to a note.
+  That includes whether a line is garbled, what follows a greeting, whether a line asks to dock,
+  whether a wait has just a number, and whether a line is faithful to a note.
 - They end with what a line does to the game, and what the reply quotes. The words and the layout on
   the screen are only tested, including whether `undo` says that it worked, or why it didn't.
 - They cover the move that's worked out for a hint. That `hint` prints that very move, in words that

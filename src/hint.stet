@@ -51,7 +51,7 @@ data Draw { bank: Bank, route: Route }
 type Planner {
   station: read Station,
   notebook: read Notebook,
-  lights: List<Light>,
+  lights: List<Light>,                         // in the order that breaks a tie
   to_note: Map<Fact, Route> = Map(),           // gets the fact into the notebook
   to_wake: Map<(Fact, Light), Route> = Map(),  // has it awake in that light, if that can be done
 }
