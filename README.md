@@ -1,17 +1,22 @@
 # The Station Half Remembers
 
-Talk a tumbling space station into letting you dock, when only the memories on its sunlit side are
-awake. It's a terminal game that reads and prints whole lines.
+This is a puzzle game for the terminal, which reads and prints whole lines. You're a pilot, and you
+have to talk a tumbling space station into letting you dock. Only the memories on its sunlit side are
+awake, so you carry its own words from one side of its mind to the other, until it has worked out who
+you are and what became of its crew.
 
-    stet build
-    tmp/main
-    tmp/main --fuel 24
+Build the game with `stet build`, and start it with `tmp/main`.
 
 ## How to play
-The station's mind is in six banks. Three are lit at a time, and it turns whenever you speak. It
-trusts only its own words, so ask it questions, and repeat the answers when other banks are
-listening. After `ask crew` and `wait for names`, typing `say 1` gives:
+The station's mind is in six banks, and three are lit at a time. Each combination is called a light.
+There are eight, and the station turns to the next whenever you speak. It trusts only its own words,
+so ask it questions, and repeat the answers when other banks are listening. Each statement that it
+makes becomes one of your numbered notes.
 
+This example asks about the crew, waits until NAMES is the brightest bank, and repeats note 1. Then
+the input ends, so the pilot leaves.
+
+    $ printf '%s\n' 'ask crew' 'wait for names' 'say 1' | tmp/main | tail -n 9
     -- Light 3 of 8, fond: *NAMES* LOG HOME --
     "Why, then the story goes like this:"
           [4] Six people live aboard me. (NAMES)
@@ -19,9 +24,13 @@ listening. After `ask crew` and `wait for names`, typing `say 1` gives:
       so  [5] The crew are missing. (stored in NAMES)
     "Oh. Oh, where has everybody gone?"
 
+    -- Light 4 of 8, mourning: *GRIEF* NAMES LOG --
+    You back away. Behind you, the station goes on turning.
+
 A conclusion goes into the brightest bank, the one in stars, and sleeps when that bank does. To dock,
-you need the right conclusions awake at the same moment. Take care what you bring up: with half the
-story, it can conclude some terrible things.
+you need the right conclusions awake at the same moment. Take care what you bring up. With half the
+story, the station can reach a false conclusion, called a fear. While a fear is lit, it keeps the
+berth shut, unless the conclusion that answers it is lit too.
 
 | Type | To |
 |-|-|
@@ -34,38 +43,52 @@ story, it can conclude some terrible things.
 | `undo` | take back your last line that took any turns |
 | `hint`, `help`, `quit` | get a next move, read the instructions, or leave |
 
-The last three rows cost no turn. Nor does a line that the radio garbles, such as `say -1` or one
-with a stray key's code in it, or an unclear request to dock or a misquoted note, even after a
-greeting.
-
-`wait 3` could mean three turns or light 3, so the game takes no turn, and says what to type.
+The last three rows cost no turn, and nor does a line that isn't understood. That includes a line
+that the radio garbles, such as `say -1` or one with a stray key's code in it, and an unclear request
+to dock or a misquoted note, even after a greeting. `wait 3` could mean three turns or light 3, so it
+takes no turn either, and the game says what to type.
 
 `undo` goes back one step, which may be the whole of a long wait. The station never forgets, so you
 can't take back a line at which it stored a conclusion, even a fear, and `undo` tells you so. Nor
 can you take back the line that ends the game.
 
-It follows only a little English. A question's topic goes by keywords, so `what is your name?` is
-taken to be about you, the pilot. A note's pronouns are ignored, so `you are missing` repeats "The
-crew are missing".
+### Repeating a note in words
+You can repeat most notes by some of their words, in any order, so long as you keep the note's
+denial, if it has one.
 
 A note with "if", "until" or "never" in it is heard only by its number, by one word alone, or in full
-and in order. Capitals, punctuation, plurals and little words such as "the" don't matter, and "you
-are" may stand for "I am". Other words that pick it out, even faithful ones, get "That isn't quite
-what it said", and take no turn.
+and in order. Capitals, commas, plurals and little words such as "the" don't matter, and "you are"
+may stand for "I am". Other words that pick it out, even faithful ones, get "That isn't quite what it
+said", and take no turn.
 
-That rule covers only those notes. Any other is heard by some of its words, in any order, so long as
-they keep its denial, if it has one. So it can still be heard in words that mean something else:
-`say the storm was one year ago` repeats "The debris storm was thirty-one years ago".
-
-## A visit on fuel
-The ordinary game can't be lost. With `--fuel N`, from 14 to 99, every turn burns one unit, even a
-turn of waiting, and 14 is just enough.
+### A visit on fuel
+The ordinary game can't be lost. For a harder one, start with `tmp/main --fuel 24`, or any amount from
+14 to 99. Every turn then burns one unit, even a turn of waiting, and 14 is just enough.
 
     -- Light 1 of 8, courteous: *EYES* PROCEDURE HOME -- Fuel 24, 10 to spare --
 
 Your spare is the fuel less the fewest turns in which any play could dock from here. The first turn
-that leaves it below zero ends the game. A hint begins a shortest way, and the ending counts your
-hints. An `undo` that works gives back the line's fuel, and counts as a hint.
+that leaves it below zero ends the game, even in the middle of a wait. A hint begins a shortest way,
+and the ending counts each `hint` that you typed. An `undo` that works gives back the line's fuel, and
+counts as a hint too.
+
+## Limits
+The game follows only a little English.
+
+- Of the pronouns in a note, only I, me, my, you, your and it are ignored. So `say you are missing`
+  repeats "The crew are missing", but `say they are missing` isn't found.
+- `ask me please` isn't understood, and a colon after a number, as in `say 1:`, spoils a command.
+- A keyword can spend a turn on the wrong thing. `Kittiwake, who am I?` asks about the station, while
+  `how do I undo?` and `what is your name?` ask about you, the pilot. `say seven` looks for a note with
+  that word in it, and not for note 7.
+- A note can be heard in words that mean something else. `say the storm was one year ago` repeats "The
+  debris storm was thirty-one years ago".
+
+The station's words don't always fit what it knows, either.
+
+- An account of the crew may say that all six died while "The pilot is Tamsin" is lit.
+- It may say "That bears on docking. But I must hold it myself when you ask to dock" of a condition
+  that's already lit.
 
 ## What's proved
 These hold for every line that you could type, at any point in any game.
@@ -111,31 +134,33 @@ These hold for every line that you could type, at any point in any game.
 - **No line crashes or hangs the game,** short of running out of memory or taking 2^63 turns or
   hints.
 
-## Where the proofs stop
-- They begin with the command that a line is read as. Which command your words mean is only tested.
-  That includes whether a line is garbled, what follows a greeting, whether a line asks to dock,
-  whether a wait has just a number, and whether a line is faithful to a note.
-- They end with what a line does to the game, and what the reply quotes. The words and the layout on
-  the screen are only tested, including whether `undo` says that it worked, or why it didn't.
-- They cover the move that's worked out for a hint. That `hint` prints that very move, in words that
-  make it when you type them back, is only tested.
-- They take the story in src/facts.stet as given: each fact's topic, first bank and premises, and
-  each fear's answer. Tests check those answers, and which first memories the arguments rest on.
-
 ## What's only tested
-- That the printed replies, notes and status line match the reasoning and the tumble.
-- That manner and the account of the crew differ in every light, and that an account lists the
-  conclusion that it's made from.
-- That its own words, in a manner, an aside, an account or a question, have no detail from a dark
-  bank. The test listens for the phrases in a list in src/voice.tests, so add any new detail there.
-  Its questions have to be yes-or-no ones, apart from those listed there.
-- Which premises it says that an argument lacks, and that the ordinary hints are quick: a new game
-  takes at most 25 of them.
-- That the station's words are the same with fuel as without, and the same after an `undo` as if
-  you'd never typed the line.
-- On fuel: that a new game needs 14 turns, which of several equally good lines a hint picks, that it
-  picks the same one after its wait, that a long wait stops at the very turn that loses, which hint a
-  loss recalls, the count of the hints that you type, and how the gauge is printed.
-- Speed on fuel. A turn's search usually takes a few milliseconds. The slowest reply that a hunt
+The proofs begin with the command that a line is read as. They end with what that command does to the
+game, and what the reply quotes. The rest is only tested.
+
+- **Reading a line.** Tests check which command your words mean. That includes whether a line is
+  garbled, what follows a greeting, whether a line asks to dock, whether a wait has just a number, and
+  whether a line is faithful to a note.
+- **The screen.** Tests check the words and their layout, and that the printed replies, notes and
+  status line match the reasoning and the tumble. They check that `undo` says that it worked, or why
+  it didn't.
+- **The story.** The proofs take src/facts.stet as given, with each fact's topic, first bank and
+  premises, and each fear's answer. Tests check those answers, and which first memories the arguments
+  rest on.
+- **The station's words.** Tests check that its manner and its account of the crew differ in every
+  light, that an account lists the conclusion that it's made from, and which premises it says that an
+  argument lacks. They check that its words are the same with fuel as without, and the same after an
+  `undo` as if you'd never typed the line.
+- **Details from dark banks.** A test checks that no manner, aside, account or question gives one
+  away. It listens for the phrases in a list in src/voice.tests, so add any new detail there. The
+  station's questions have to be yes-or-no ones, apart from those listed there.
+- **Hints.** The proofs cover the move that's worked out for a hint. Tests check that `hint` prints
+  that very move, in words that make it when you type them back, and that a new game takes at most 25
+  ordinary hints. On fuel, they check which of several equally good lines a hint picks, and that it
+  picks the same one after its wait.
+- **Fuel.** Tests check that a new game needs 14 turns, that a long wait stops at the very turn that
+  loses, which hint a loss recalls, the count of the hints that you type, and how the gauge is printed.
+- **Speed on fuel.** A turn's search usually takes a few milliseconds. The slowest reply that a hunt
   through some 400,000 muddled games found was a long wait of 0.4 s, which test/fuel.sh plays.
-- The command line, the opening, the endings, and reading and writing the terminal.
+- **The program as a whole.** Tests check the command line, the opening, the endings, and reading and
+  writing the terminal.
