@@ -1,12 +1,7 @@
-import ./mind { Memory }
+import ./notebook { notebook_of }
 
 fn read(line: Str) -> Command {
-  var notebook = Notebook()
-  for fact in [Fact.cabins, Fact.muster, Fact.door, Fact.rule, Fact.child] {
-    notebook.record(Memory { fact, bank: :log })
-  }
-
-  parse(line, notebook)
+  parse(line, notebook_of([:cabins, :muster, :door, :rule, :child]))
 }
 
 test "questions find their topics" {
@@ -61,9 +56,7 @@ test "undo is a command only when it's the line's one word" {
 
 test "any statement can be typed back just as it was printed" {
   fact = each(Fact.all.filter(fact => fact != :cleared))
-  var notebook = Notebook()
-  for noted in Fact.all { notebook.record(Memory { fact: noted, bank: :log }) }
-  expect parse(each("", "say ") + fact.statement, notebook) == :talk(:repeat(fact))
+  expect parse(each("", "say ") + fact.statement, notebook_of(Fact.all)) == :talk(:repeat(fact))
 }
 
 const ways_to_ask = [
@@ -79,9 +72,7 @@ const ways_to_ask = [
 ]
 
 test "a request to dock is one however it's introduced, and whatever is in the notes" {
-  var notebook = Notebook()
-  if each(false, true) { notebook.record(Memory { fact: :rule, bank: :procedure }) }
-
+  notebook = each(Notebook(), notebook_of([:rule]))
   for request in ways_to_ask {
     for opening in [
       "",
@@ -224,8 +215,7 @@ table Caveat | fact: Fact | word: Str | over: Str {
 
 // How the phrase is read, when there's no other note that it could mean.
 fn reading_with(phrase: Str, fact: Fact) -> Reading {
-  var notebook = Notebook()
-  notebook.record(Memory { fact, bank: :log })
+  notebook = notebook_of([fact])
   :understood(parse("say {phrase}", notebook) catch confusion { return :refused(confusion) })
 }
 

@@ -1,6 +1,6 @@
 import random
 import ./game { Game }
-import ./visits { aimless_line, best_play, played }
+import ./visits { aimless_line, best_play, hinted_lines, played, wander_on_fuel }
 
 test "every amount of fuel starts a game, with all but 14 to spare" {
   fuel = each(14..=99)
@@ -106,20 +106,13 @@ test "a hint counts each time that it's typed, but not in a garbled line or a ha
 
 test "however muddled the station is, the hints keep the spare and dock" (seed: u64, length: u8) {
   set_time_limit(120s)
-  var game = Game.on_fuel(99), rng = random.new(seed)
-  for _ in 0..length {
-    next = played(game, [aimless_line(edit rng, game)])
-    if next.stage == :holding { game = next }
-  }
-
-  var proved_player = copy game
+  var rng = random.new(seed)
+  var game = wander_on_fuel(edit rng, length, 99), proved_player = copy game
   spare = game.tank?.spare()
   while game.stage == :holding {
-    for at, part in game.play("hint").split('"').list() {
-      if at % 2 == 0 { continue }
-
+    for line in hinted_lines(edit game) {
       expect game.stage == :holding and game.tank?.spare() == spare
-      _ = game.play(part)
+      _ = game.play(line)
     }
   }
 

@@ -1,12 +1,9 @@
 import random
 import ./facts { Fact, Topic }
 import ./sky { Light }
-import ./visits { aimless_line, best_play, played, wander }
-
-fn after(lines: [Str]) -> Game { played(Game(), lines) }
-
-// What the line prints, without the status line that follows it.
-fn Game.reply_to(edit self, line: Str) -> Text { copy @play(line).cut_text("\n-- Light").0 }
+import ./visits {
+  after, aimless_line, best_play, convinced, hinted_lines, played, reply_to, wander, wander_on_fuel,
+}
 
 test "talking and waiting turn the station, and nothing else does" {
   var game = Game()
@@ -45,7 +42,7 @@ test "the status line shows each light of the tumble, and then starts again" {
 
 test "the notes say where each statement is, and which are awake" {
   var game = after(["wait for 3", "ask me"])
-  expect game.reply_to("notes") == """
+  expect reply_to(edit game, "notes") == """
     Your notes. Those with a + are in a bank that's lit now.
        +  [1] Tamsin Oyelaran is seven years old. (NAMES)
           [2] The little one split her eyebrow on the galley hatch. (HOME)
@@ -57,46 +54,46 @@ test "the notes say where each statement is, and which are awake" {
 
 test "why gives a conclusion's premises, even while they're dark" {
   var game = after(["wait for 3", "ask me", "wait for 6"])
-  expect game.reply_to("why 4") == """
+  expect reply_to(edit game, "why 4") == """
           [1] Tamsin Oyelaran is seven years old. (remembered)
           [3] The debris storm was thirty-one years ago. (remembered)
       so  [4] Tamsin Oyelaran would be thirty-eight by now. (concluded)
 
     """
-  expect game.reply_to("why 1").starts_with("That's no conclusion.")
+  expect reply_to(edit game, "why 1").starts_with("That's no conclusion.")
 }
 
 test "the chart fills in as the lights are seen" {
   var game = after(["wait"])
-  expect game.reply_to("sky").lines()[1..4]
+  expect reply_to(edit game, "sky").lines()[1..4]
     == ["    1  courteous  *EYES* PROCEDURE HOME", "  > 2  curious    *LOG* EYES HOME", "    3  ?"]
 
   _ = game.play("wait for 1")
-  expect not game.reply_to("sky").contains("?")
+  expect not reply_to(edit game, "sky").contains("?")
 }
 
 test "it doesn't speak of the child while NAMES and HOME are dark" {
   var game = after(["wait for 3", "ask crew", "wait for 6", "say six people", "wait for 6"])
-  text = game.reply_to("say missing")
+  text = reply_to(edit game, "say missing")
   expect text.contains("The whole crew left in the lifeboat. (stored in PROCEDURE)")
   expect text.contains("\"Every buckle fastened. Every last one.\"") and not text.contains("little")
 }
 
 test "its questions don't tell of its damage, its turn or its guilt while those are dark" {
   var game = after(["wait for 4", "ask storm", "wait for 7"])
-  expect not game.reply_to("say 04:12").contains("Why did I turn?")
-  expect not game.reply_to("say 04:13").contains("Where am I damaged?")
+  expect not reply_to(edit game, "say 04:12").contains("Why did I turn?")
+  expect not reply_to(edit game, "say 04:13").contains("Where am I damaged?")
 
   game = convinced()
   _ = game.play("wait for 2")
-  expect not game.reply_to("say put myself").contains("I'm so sorry for")
+  expect not reply_to(edit game, "say put myself").contains("I'm so sorry for")
 }
 
 test "telling it that you called doesn't make it think that nobody did" {
   var game = after(["wait for 3", "ask crew", "ask station"])
   for line in ["wait for 6", "say six people", "wait for 6", "say missing"] { _ = game.play(line) }
   before = copy game
-  expect game.reply_to("I called you") == """
+  expect reply_to(edit game, "I called you") == """
     That isn't quite what it said. If you mean this, use its number.
           [4] Nobody has ever called. (noted)
 
@@ -148,7 +145,7 @@ test "other greetings take their turns, and undo passes over one that's refused"
   var game = after(["hello, I am Tamsin", "hi, wait 1", "Hello, how do I dock?"])
   expect game == after(["hello", "hello", "ask docking"])
   game.expect_refusal("Hi there, I'd love to dock", how_to_dock)
-  expect game.reply_to("undo") == taken_back and game.station.light == :fond
+  expect reply_to(edit game, "undo") == taken_back and game.station.light == :fond
 }
 
 const how_to_wait = "To wait one turn, type \"wait\". To wait for a light, type \"wait for 7\".\n"
@@ -163,7 +160,7 @@ test "other waits drift, and undo passes over one with just a number" {
   var game = after(["wait light 4", "wait until 5", "wait grief"])
   expect game.turns == 3 + 1 + 7
   game.expect_refusal("wait 4", how_to_wait)
-  expect game.reply_to("undo") == taken_back and game.station.light == :haunted
+  expect reply_to(edit game, "undo") == taken_back and game.station.light == :haunted
 }
 
 test "no number is guessed at when it's all that follows a wait" (number: u64, zeros: u8) {
@@ -218,8 +215,8 @@ test "a note with a never is heard only in full, and undo passes over the other 
     game.expect_refusal("say {phrase}", not_quite + note)
   }
 
-  expect game.reply_to("undo") == taken_back and game.station.light == :curious
-  expect game.reply_to("say Tamsin never left home, she is only late")
+  expect reply_to(edit game, "undo") == taken_back and game.station.light == :curious
+  expect reply_to(edit game, "say Tamsin never left home, she is only late")
     == "\"Yes, but I've used that clue. Have you got another?\"\n"
 }
 
@@ -250,7 +247,7 @@ fn expect_garbles(keys: Str) {
   for line in working_lines {
     for at in 0..=line.size {
       typed = line[..at] + keys + line[at..]
-      expect (typed, game.reply_to(typed)) == (typed, garbled)
+      expect (typed, reply_to(edit game, typed)) == (typed, garbled)
       expect game == start
     }
   }
@@ -273,7 +270,7 @@ test "just the stray characters garble a line" {
   var game = Game()
   for code in 0..0x2100 {
     key = Char.of(u32(code)) else panic("there's no surrogate this low")
-    expect (code, game.reply_to("why {key}") == garbled) == (code, not is_on_the_keys(key))
+    expect (code, reply_to(edit game, "why {key}") == garbled) == (code, not is_on_the_keys(key))
   }
 }
 
@@ -291,7 +288,7 @@ fn recognized() -> Game { after(["wait for 3", "ask me", "wait for 1", "say 4"])
 test "it doesn't call you an impostor while it knows that you're Tamsin" {
   var game = recognized()
   expect game.play("wait for 6").contains("Tamsin. Identity noted.")
-  expect game.reply_to("say 1") == """
+  expect reply_to(edit game, "say 1") == """
     "Insufficient. Answer me this."
           [1] Tamsin Oyelaran is seven years old. (you said)
           [?] How long has it been? (note 3, in the dark)
@@ -312,7 +309,7 @@ fn reassured() -> Game {
 test "it doesn't think that it killed them while it knows that they made port" {
   var game = reassured()
   _ = game.play("wait for 4")
-  expect game.reply_to("ask storm").ends_with("""
+  expect reply_to(edit game, "ask storm").ends_with("""
          [18] At 04:12 I opened lock four to space. (GRIEF)
     "Nobody ordered it. It was my own idea."
 
@@ -325,7 +322,7 @@ test "it doesn't conclude that it saved them and that it killed them in one repl
     _ = game.play(line)
   }
 
-  expect game.reply_to("say 22") == """
+  expect reply_to(edit game, "say 22") == """
     "Why, then the story goes like this:"
          [22] At 04:12 I opened lock four to space. (you said)
          [21] I put myself between the storm and the lifeboat. (LOG)
@@ -339,7 +336,7 @@ test "it doesn't conclude that it saved them and that it killed them in one repl
 test "a fear that's already stored still keeps the berth shut, until its own answer is lit" {
   var game = after(["wait for 3", "ask me", "wait for 6", "say 1", "wait for 1", "say 4"])
   _ = game.play("wait for 6")
-  expect game.reply_to("dock") == """
+  expect reply_to(edit game, "dock") == """
     "Denied."
           [8] Crew may dock, if the berth is free and I am safe to be near.
               (PROCEDURE)
@@ -355,7 +352,7 @@ test "a fear that's already stored still keeps the berth shut, until its own ans
 
 test "a refusal doesn't blame a fear whose answer is lit" {
   var game = after(["wait for 3", "ask me", "ask storm", "wait for 6", "say 1"])
-  expect game.reply_to("dock") == """
+  expect reply_to(edit game, "dock") == """
     "I want to open the door. I may not."
          [11] Crew may dock, if the berth is free and I am safe to be near.
               (PROCEDURE)
@@ -371,30 +368,20 @@ test "a refusal doesn't blame a fear whose answer is lit" {
 
 test "a repeated fear sends you after its own answer" {
   var game = after(["wait for 3", "ask me", "wait for 6", "say 1", "wait for 6"])
-  expect game.reply_to("say 6") == """
+  expect reply_to(edit game, "say 6") == """
     "Please don't. I can't put that down until I know one thing."
           [?] How old ought you to be by now? (note 4, in the dark)
 
     """
 }
 
-// A game in which PROCEDURE holds all that docking needs, and it's light 7.
-fn convinced() -> Game {
-  var game = after(["ask me", "ask storm", "ask crew", "ask me"])
-  for said in ["hatch", "six people", "crew missing", "thruster", "own crew", "made port"] {
-    _ = game.play("wait for 6")
-    _ = game.play("say {said}")
-  }
-
-  game
-}
-
 test "a conclusion names its premises when it's recalled, and when it's a premise itself" {
   var game = after(["wait for 3", "ask crew", "wait for 6", "say six people"])
-  expect game.reply_to("ask crew").contains("[5] The crew are missing. (PROCEDURE, from 1 + 4)")
+  expect reply_to(edit game, "ask crew")
+    .contains("[5] The crew are missing. (PROCEDURE, from 1 + 4)")
 
   for line in ["wait for 6", "say missing"] { _ = game.play(line) }
-  expect game.reply_to("why 10") == """
+  expect reply_to(edit game, "why 10") == """
           [5] The crew are missing. (concluded, from 1 + 4)
           [8] The lifeboat is gone from its cradle in lock four. (remembered)
           [9] The lifeboat won't launch until everyone is strapped in. (remembered)
@@ -457,9 +444,7 @@ fn Game.follow_hints(edit self) -> Int {
   while @stage == :holding {
     hints += 1
     expect hints <= 40
-    for at, part in @reply_to("hint").split('"').list() {
-      if at % 2 == 1 { _ = @play(part) }
-    }
+    for line in hinted_lines(edit self) { _ = @play(line) }
   }
 
   expect @stage == :docked
@@ -473,10 +458,10 @@ test "the hints win a new game" {
 
 test "after a hint's wait, the next hint is the rest of it" {
   var game = recognized()
-  expect game.reply_to("hint") == "Try \"wait for 3\", and then \"ask crew\".\n"
+  expect reply_to(edit game, "hint") == "Try \"wait for 3\", and then \"ask crew\".\n"
   _ = game.play("wait for 3")
-  expect game.reply_to("hint") == "Try \"ask crew\".\n"
-  expect game.reply_to("ask crew").contains("[7] Six people live aboard me. (NAMES)")
+  expect reply_to(edit game, "hint") == "Try \"ask crew\".\n"
+  expect reply_to(edit game, "ask crew").contains("[7] Six people live aboard me. (NAMES)")
 }
 
 test "the hints win after all three fears have been stirred up" {
@@ -505,21 +490,14 @@ test "whatever has been said, the hints still win" (seed: u64, length: u8) {
   expect game == proved_player
 }
 
-// The lines that a hint says to type, in order.
-fn Game.hinted_lines(edit self) -> List<Text> {
-  hint = @reply_to("hint")
-  parts = hint.split('"').list()
-  List.filled_by(parts.size / 2, at => copy parts[2 * at + 1])
-}
-
 // Asks for a hint before every line, and types just the first thing that it says.
 fn Game.expect_win_line_by_line(edit self) {
-  var lines = @hinted_lines()
+  var lines = hinted_lines(edit self)
   for _ in 0..80 {
     _ = @play(lines[0])
     if @stage != :holding { break }
 
-    next = @hinted_lines()
+    next = hinted_lines(edit self)
     if lines is [_, rest] { expect next == [rest] }
     lines = next
   }
@@ -544,18 +522,24 @@ test "on fuel too, a hint's wait leads to the rest of it, and so to the berth" (
   fuel: Fuel,
 ) {
   set_time_limit(120s)
-  var game = Game.on_fuel(fuel), rng = random.new(seed)
-  for _ in 0..rng.below(20) {
-    next = played(game, [aimless_line(edit rng, game)])
-    if next.stage == :holding { game = next }
-  }
-
+  var rng = random.new(seed)
+  length = rng.below(20)
+  var game = wander_on_fuel(edit rng, length, fuel)
   game.expect_win_line_by_line()
 }
 
 // The printed text with each wrapped row joined to the one that it continues.
 fn unwrapped(text: Str) -> List<Text> {
   text.replace("\n          ", " ").lines().map(line => copy line.trim())
+}
+
+// The statement that this row quotes, with its number and the words in the brackets after it.
+fn quoted(row: Str) -> (Int, Fact, Text)? {
+  (label, rest) = row.trim_prefix("so ").trim_prefix("+ ").trim().cut(']')
+  number = try (try label.strip_prefix("[")).to_int()
+  (statement, source) = (try rest).cut_last('(')
+  fact = Fact.all.first_where(fact => fact.statement == statement.trim()) else panic("{row}")
+  (number, fact, copy (try source).trim_suffix(")"))
 }
 
 // This reads only the screen, as a player would, and so covers what the claims on Station don't.
@@ -571,36 +555,26 @@ test "on screen, every source is lit and every conclusion follows its premises" 
 
   for line in lines {
     var game = copy start
-    rows = unwrapped(game.reply_to(line))
+    rows = unwrapped(reply_to(edit game, line))
     for at, row in rows {
       is_conclusion = row.starts_with("so ")
       if not is_conclusion and (not row.starts_with("[") or row.starts_with("[?]")) { continue }
 
-      source = (row.cut_last('(').1 else panic("a quote has a source")).trim_suffix(")").cut(',').0
+      (number, fact, brackets) = quoted(row) else panic("a quote has a number and a source")
+      source = brackets.cut(',').0
       if is_conclusion {
         expect status.contains("*{source.trim_prefix("stored in ")}*")
-        fact =
-          Fact.all.first_where(fact => row.contains("] {fact.statement} (")) else panic("{row}")
         premises = fact.premises()
         for offset, premise in premises {
           expect rows[at - premises.size + offset].contains(premise.statement)
         }
       } else if source == "you said" {
-        expect row.starts_with("[{line.trim_prefix("say ")}]")
+        expect line == "say {number}"
       } else {
         expect status.contains(source)
       }
     }
   }
-}
-
-// The statement that this row quotes, with its number and the words in the brackets after it.
-fn quoted(row: Str) -> (Int, Fact, Text)? {
-  (label, rest) = row.trim_prefix("so ").trim_prefix("+ ").trim().cut(']')
-  number = try (try label.strip_prefix("[")).to_int()
-  (statement, source) = (try rest).cut_last('(')
-  fact = Fact.all.first_where(fact => fact.statement == statement.trim()) else panic("{row}")
-  (number, fact, copy (try source).trim_suffix(")"))
 }
 
 test "the notes are just what has been printed, with the same numbers and banks" (
@@ -611,7 +585,8 @@ test "the notes are just what has been printed, with the same numbers and banks"
   var game = Game(), rng = random.new(seed), heard = Map<Fact, List<Text>>()
   for _ in 0..length {
     line = if rng.below(8) == 0 { "dock" } else { aimless_line(edit rng, game) }
-    for (number, fact, source) in unwrapped(game.reply_to(line)).filter_map(row => quoted(row)) {
+    for (number, fact, source) in unwrapped(reply_to(edit game, line))
+        .filter_map(row => quoted(row)) {
       if source != "you said" {
         _ = heard.get_or_insert(fact, []).push_unique(source.trim_prefix("stored in ").cut(',').0)
       }
@@ -630,7 +605,7 @@ test "the notes are just what has been printed, with the same numbers and banks"
     expected.push((at + 1, fact, heard[fact].join(" ") + from))
   }
 
-  expect unwrapped(game.reply_to("notes")).filter_map(row => quoted(row)) == expected
+  expect unwrapped(reply_to(edit game, "notes")).filter_map(row => quoted(row)) == expected
 }
 
 test "any lines at all get a reply that fits the screen" (
@@ -672,8 +647,8 @@ test "undo takes back a question's notes, and frees their numbers" {
   var game = after(["ask crew"])
   expect game.play("undo") == "{taken_back}\n-- Light 1 of 8, courteous: *EYES* PROCEDURE HOME --\n"
   expect game == Game()
-  expect game.reply_to("say 1").starts_with("That isn't in your notes.")
-  expect game.reply_to("ask docking").contains("[1] Crew may dock")
+  expect reply_to(edit game, "say 1").starts_with("That isn't in your notes.")
+  expect reply_to(edit game, "ask docking").contains("[1] Crew may dock")
 }
 
 test "undo takes back the whole of a long wait, with its fuel and the lights that it showed" {
@@ -681,29 +656,30 @@ test "undo takes back the whole of a long wait, with its fuel and the lights tha
   expect game.play("wait for 7").ends_with("Fuel 18, 2 to spare --\n")
   expect game.play("undo")
     == "{taken_back}\n-- Light 2 of 8, curious: *LOG* EYES HOME -- Fuel 23, 10 to spare --\n"
-  expect game.reply_to("sky").count("?") == 6
+  expect reply_to(edit game, "sky").count("?") == 6
 }
 
 test "undo goes back one step, and works again after another turn" {
   var game = after(["wait", "hello"])
-  expect game.reply_to("UNDO") == taken_back and game.turns == 1
+  expect reply_to(edit game, "UNDO") == taken_back and game.turns == 1
   game.expect_no_undo()
   _ = game.play("ask me")
-  expect game.reply_to("undo") == taken_back and game.turns == 1
+  expect reply_to(edit game, "undo") == taken_back and game.turns == 1
 }
 
 test "undo passes over lines that took no turn" {
   var game = played(Game.on_fuel(20), ["ask crew"])
   notes = game.play("notes")
   game = played(game, ["ask lifeboat", "notes", "wait for 3", "xyzzy", "say -1", ""])
-  expect game.reply_to("undo") == taken_back
+  expect reply_to(edit game, "undo") == taken_back
   expect game.play("notes") == notes
 }
 
 test "undo leaves a conclusion from the line before" {
   var game = after(["ask crew", "wait for names", "say 1", "dock"])
-  expect game.reply_to("undo") == taken_back and game.station.light == :mourning
-  expect game.reply_to("notes").ends_with("+  [5] The crew are missing. (NAMES, from 4 + 1)\n")
+  expect reply_to(edit game, "undo") == taken_back and game.station.light == :mourning
+  expect reply_to(edit game, "notes")
+    .ends_with("+  [5] The crew are missing. (NAMES, from 4 + 1)\n")
 }
 
 test "undo doesn't erase a conclusion, a second copy of one or a fear" {
@@ -725,7 +701,7 @@ test "undo gives a conclusion as its reason just while that line is the last to 
   _ = game.play("why 5")
   game.expect_refusal("undo", too_late)
   _ = game.play("wait")
-  expect game.reply_to("undo") == taken_back
+  expect reply_to(edit game, "undo") == taken_back
   game.expect_no_undo()
 }
 

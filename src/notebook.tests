@@ -1,4 +1,4 @@
-fn notebook_of(facts: [Fact]) -> Notebook {
+pub fn notebook_of(facts: [Fact]) -> Notebook {
   var notebook = Notebook()
   for fact in facts { notebook.record(Memory { fact, bank: :log }) }
   notebook

@@ -1,5 +1,4 @@
-import ./game { Game }
-import ./visits { played, position_of, things_to_say, wander }
+import ./visits { convinced, played, position_of, things_to_say, wander }
 
 test "every move changes a position just as it changes the game" (seed: u64, length: u8) {
   set_time_limit(120s)
@@ -14,12 +13,7 @@ test "every move changes a position just as it changes the game" (seed: u64, len
 }
 
 test "a refusal that's only for a fear doesn't put the docking rule in the notes" {
-  var game = played(Game(), ["ask me", "ask storm", "ask crew", "ask me"])
-  for said in ["hatch", "six people", "crew missing", "thruster", "own crew", "made port"] {
-    game = played(game, ["wait for 6", "say {said}"])
-  }
-
-  game = played(game, ["ask station"])
+  game = played(convinced(), ["ask station"])
   refused = played(game, ["dock"])
   expect refused.notebook.number_of(:rule) is none
   expect position_of(game).after(:dock) == position_of(refused)

@@ -1,15 +1,47 @@
-// Games for the tests of several modules to start from.
+// Ways to play, and games to start from, for the tests of several modules.
 import random
 import ./facts { Topic }
+import ./fuel { Fuel }
 import ./game { Game }
 import ./position { Position }
 import ./reason { Prompt }
+
+pub fn played(take game: Game, lines: [Str]) -> Game {
+  for line in lines { _ = game.play(line) }
+  game
+}
+
+pub fn after(lines: [Str]) -> Game { played(Game(), lines) }
+
+// What the line prints, without the status line that follows it.
+pub fn reply_to(edit game: Game, line: Str) -> Text {
+  copy game.play(line).cut_text("\n-- Light").0
+}
+
+// The lines that a hint says to type, in order.
+pub fn lines_to_type(hint: Str) -> List<Text> {
+  parts = hint.split('"').list()
+  List.filled_by(parts.size / 2, at => copy parts[2 * at + 1])
+}
+
+pub fn hinted_lines(edit game: Game) -> List<Text> { lines_to_type(reply_to(edit game, "hint")) }
 
 // The owner's way to dock in 14 turns.
 pub const best_play = [
   "wait for 3", "ask me", "ask crew", "ask lifeboat", "say 5", "ask docking", "say 8", "say 4",
   "ask storm", "say 16", "say 12", "say 20", "dock",
 ]
+
+// A game in which PROCEDURE holds all that docking needs, and it's light 7.
+pub fn convinced() -> Game {
+  var game = after(["ask me", "ask storm", "ask crew", "ask me"])
+  for said in ["hatch", "six people", "crew missing", "thruster", "own crew", "made port"] {
+    _ = game.play("wait for 6")
+    _ = game.play("say {said}")
+  }
+
+  game
+}
 
 // Most of these repeat notes, since those are what change the station.
 pub fn aimless_line(edit rng: random.Rng, game: Game) -> Text {
@@ -27,8 +59,14 @@ pub fn wander(seed: u64, length: u8) -> Game {
   game
 }
 
-pub fn played(take game: Game, lines: [Str]) -> Game {
-  for line in lines { _ = game.play(line) }
+// The same on fuel, but without any line that would lose the game.
+pub fn wander_on_fuel(edit rng: random.Rng, length: Int, fuel: Fuel) -> Game {
+  var game = Game.on_fuel(fuel)
+  for _ in 0..length {
+    next = played(game, [aimless_line(edit rng, game)])
+    if next.stage == :holding { game = next }
+  }
+
   game
 }
 
