@@ -2,7 +2,8 @@ import random
 import ./facts { Fact, Topic }
 import ./sky { Light }
 import ./visits {
-  after, aimless_line, best_play, convinced, hinted_lines, played, reply_to, wander, wander_on_fuel,
+  after, aimless_line, best_play, closing_of, convinced, expect_refusal, hinted_lines, played,
+  recognized, reply_to, taken_back, wander, wander_on_fuel,
 }
 
 test "talking and waiting turn the station, and nothing else does" {
@@ -127,24 +128,17 @@ test "a question, a note or a request after a greeting is read as if it were alo
 const how_to_dock =
   "To ask for the berth, type \"dock\". To hear the rules, type \"ask docking\".\n"
 
-// Expects that the line gets this reply and the status, and changes nothing.
-fn Game.expect_refusal(edit self, line: Str, reply: Str) {
-  before = copy self
-  expect @play(line) == reply + before.closing()
-  expect self == before
-}
-
 test "a greeting before an unclear request doesn't lose a game that dock would win" {
   var game = played(Game.on_fuel(14), best_play[..best_play.size - 1])
-  game.expect_refusal("Hello Kittiwake Station, may I dock?", how_to_dock)
-  game.expect_refusal("Hello, can you let me dock?", how_to_dock)
+  expect_refusal(edit game, "Hello Kittiwake Station, may I dock?", how_to_dock)
+  expect_refusal(edit game, "Hello, can you let me dock?", how_to_dock)
   expect game.play("dock").ends_with("Fuel left: 0. Hints taken: 0.\n")
 }
 
 test "other greetings take their turns, and undo passes over one that's refused" {
   var game = after(["hello, I am Tamsin", "hi, wait 1", "Hello, how do I dock?"])
   expect game == after(["hello", "hello", "ask docking"])
-  game.expect_refusal("Hi there, I'd love to dock", how_to_dock)
+  expect_refusal(edit game, "Hi there, I'd love to dock", how_to_dock)
   expect reply_to(edit game, "undo") == taken_back and game.station.light == :fond
 }
 
@@ -152,14 +146,14 @@ const how_to_wait = "To wait one turn, type \"wait\". To wait for a light, type 
 
 test "a wait with just a number burns no fuel, and says what to type" {
   var game = played(Game.on_fuel(20), ["wait"])
-  for line in ["wait 1", "W 7", "wait 12"] { game.expect_refusal(line, how_to_wait) }
+  for line in ["wait 1", "W 7", "wait 12"] { expect_refusal(edit game, line, how_to_wait) }
   expect game.play("wait").ends_with("Fuel 18, 6 to spare --\n")
 }
 
 test "other waits drift, and undo passes over one with just a number" {
   var game = after(["wait light 4", "wait until 5", "wait grief"])
   expect game.turns == 3 + 1 + 7
-  game.expect_refusal("wait 4", how_to_wait)
+  expect_refusal(edit game, "wait 4", how_to_wait)
   expect reply_to(edit game, "undo") == taken_back and game.station.light == :haunted
 }
 
@@ -172,7 +166,7 @@ test "no number is guessed at when it's all that follows a wait" (number: u64, z
     "{number}".repeat(30),
   ] {
     for (opening, closing) in [("wait ", ""), ("w ", ""), ("  WAIT, [", "]."), ("W…", "?")] {
-      game.expect_refusal(opening + digits + closing, how_to_wait)
+      expect_refusal(edit game, opening + digits + closing, how_to_wait)
     }
   }
 }
@@ -190,7 +184,7 @@ const not_quite = "That isn't quite what it said. If you mean this, use its numb
 test "a note isn't heard without its until" {
   var game = after(["ask lifeboat"])
   note = "      [2] The lifeboat won't launch until everyone is strapped in."
-  game.expect_refusal("say the lifeboat won't launch", "{not_quite}{note} (noted)\n")
+  expect_refusal(edit game, "say the lifeboat won't launch", "{not_quite}{note} (noted)\n")
   expect game.play("say the lifeboat is gone").contains("in lock four. (you said)")
   for line in ["say the lifeboat won't launch until everyone is strapped in", "say launch"] {
     expect game.play(line).contains("{note} (you said)")
@@ -201,7 +195,7 @@ test "a note isn't heard without its if, even after a greeting" {
   var game = after(["ask lifeboat", "wait for 6", "ask docking"])
   note = "      [3] Crew may dock, if the berth is free and I am safe to be near. (noted)\n"
   for line in ["say crew may dock", "Hello, crew may dock"] {
-    game.expect_refusal(line, not_quite + note)
+    expect_refusal(edit game, line, not_quite + note)
   }
 
   expect game.play("Crew may dock if the berth is free and you are safe to be near")
@@ -212,7 +206,7 @@ test "a note with a never is heard only in full, and undo passes over the other 
   var game = played(recognized(), ["wait for 1", "ask me", "wait"])
   note = "      [9] Tamsin never left home. She is only late. (noted)\n"
   for phrase in ["Tamsin is never home", "Tamsin is late? Never!", "Tamsin never left home"] {
-    game.expect_refusal("say {phrase}", not_quite + note)
+    expect_refusal(edit game, "say {phrase}", not_quite + note)
   }
 
   expect reply_to(edit game, "undo") == taken_back and game.station.light == :curious
@@ -281,9 +275,6 @@ test "a tab, a return, a curly quote, a dash, an ellipsis or any other hyphen is
     expect game.play("{mark}{line.replace(" ", mark)}{mark}") == plain.play(line)
   }
 }
-
-// A game in which EYES holds that the pilot is Tamsin, as note 6, and it's light 2.
-fn recognized() -> Game { after(["wait for 3", "ask me", "wait for 1", "say 4"]) }
 
 test "it doesn't call you an impostor while it knows that you're Tamsin" {
   var game = recognized()
@@ -549,7 +540,7 @@ test "on screen, every source is lit and every conclusion follows its premises" 
 ) {
   set_time_limit(120s)
   start = wander(seed, length)
-  status = (copy start).play("")
+  status = closing_of(start)
   var lines = Topic.all.map(topic => "ask {topic.name}") + ["dock"]
   for at, _ in start.notebook.notes { lines.push("say {at + 1}") }
 
@@ -627,153 +618,4 @@ test "questions alone never convince it" (topics: List<Topic>) {
   for topic in topics { _ = game.play("ask {topic.name}") }
   for _ in Light.all { _ = game.play("dock") }
   expect game.stage == :holding
-}
-
-const taken_back = "You take it back.\n"
-const too_late = "You can't take that back: the station drew a conclusion from it.\n"
-
-fn Game.expect_no_undo(edit self) {
-  @expect_refusal("undo", "There's nothing that you can take back.\n")
-}
-
-test "undo is refused until a line has taken a turn" {
-  var game = each(Game(), Game.on_fuel(24))
-  game.expect_no_undo()
-  _ = game.play("notes")
-  game.expect_no_undo()
-}
-
-test "undo takes back a question's notes, and frees their numbers" {
-  var game = after(["ask crew"])
-  expect game.play("undo") == "{taken_back}\n-- Light 1 of 8, courteous: *EYES* PROCEDURE HOME --\n"
-  expect game == Game()
-  expect reply_to(edit game, "say 1").starts_with("That isn't in your notes.")
-  expect reply_to(edit game, "ask docking").contains("[1] Crew may dock")
-}
-
-test "undo takes back the whole of a long wait, with its fuel and the lights that it showed" {
-  var game = played(Game.on_fuel(24), ["ask crew"])
-  expect game.play("wait for 7").ends_with("Fuel 18, 2 to spare --\n")
-  expect game.play("undo")
-    == "{taken_back}\n-- Light 2 of 8, curious: *LOG* EYES HOME -- Fuel 23, 10 to spare --\n"
-  expect reply_to(edit game, "sky").count("?") == 6
-}
-
-test "undo goes back one step, and works again after another turn" {
-  var game = after(["wait", "hello"])
-  expect reply_to(edit game, "UNDO") == taken_back and game.turns == 1
-  game.expect_no_undo()
-  _ = game.play("ask me")
-  expect reply_to(edit game, "undo") == taken_back and game.turns == 1
-}
-
-test "undo passes over lines that took no turn" {
-  var game = played(Game.on_fuel(20), ["ask crew"])
-  notes = game.play("notes")
-  game = played(game, ["ask lifeboat", "notes", "wait for 3", "xyzzy", "say -1", ""])
-  expect reply_to(edit game, "undo") == taken_back
-  expect game.play("notes") == notes
-}
-
-test "undo leaves a conclusion from the line before" {
-  var game = after(["ask crew", "wait for names", "say 1", "dock"])
-  expect reply_to(edit game, "undo") == taken_back and game.station.light == :mourning
-  expect reply_to(edit game, "notes")
-    .ends_with("+  [5] The crew are missing. (NAMES, from 4 + 1)\n")
-}
-
-test "undo doesn't erase a conclusion, a second copy of one or a fear" {
-  (line, stored) = each(
-    ("say 1", "would be thirty-eight by now. (stored in GRIEF)"),
-    ("ask storm", "I killed them. (stored in GRIEF)"),
-  )
-
-  var game = played(each(Game(), Game.on_fuel(24)), ["wait for 3"])
-  expect game.play("ask me").contains("would be thirty-eight by now. (stored in NAMES)")
-  game.expect_refusal("undo", too_late)
-  expect game.play(line).contains(stored)
-  game.expect_refusal("undo", too_late)
-}
-
-test "undo gives a conclusion as its reason just while that line is the last to take a turn" {
-  var game = played(Game.on_fuel(24), ["wait for 4", "ask storm"])
-  game.expect_refusal("undo", too_late)
-  _ = game.play("why 5")
-  game.expect_refusal("undo", too_late)
-  _ = game.play("wait")
-  expect reply_to(edit game, "undo") == taken_back
-  game.expect_no_undo()
-}
-
-test "an undo that works counts as a hint, and a hint typed since the line stays counted" {
-  var game = played(Game.on_fuel(16), ["wait for 3", "ask me", "wait", "hint", "undo", "undo"])
-  game = played(game, best_play[2..best_play.size - 1])
-  expect game.play("dock").ends_with("""
-    You docked in 14 turns, and it reached 9 of its 11 true conclusions.
-
-    Fuel left: 2. Hints taken: 2.
-
-    """)
-}
-
-test "undo doesn't bring back a game that has ended" {
-  var game =
-    each(played(Game.on_fuel(14), ["wait for 5"]), after(best_play), after(["wait", "quit"]))
-  expect game.stage != :holding
-  game.expect_no_undo()
-}
-
-const free_lines = [
-  "hint",
-  "notes",
-  "sky",
-  "why 2",
-  "xyzzy",
-  "undo é",
-  "",
-  "wait 1",
-  "hi, can you let me dock?",
-  "say lifeboat launch",
-]
-
-// The plain game is never given an undo or a line that's taken back, and whether a line can be
-// taken back is read from the screen.
-test "a game with undos reads just like one without the lines that they took back" (
-  seed: u64,
-  fuel: Fuel?,
-) {
-  set_time_limit(120s)
-  var game = fuel.map(amount => Game.on_fuel(amount)) else Game()
-  var plain = copy game, without_last: Game? = none, has_stored = false
-  var hints = 0, rng = random.new(seed)
-  for _ in 0..40 {
-    line = match rng.below(8) {
-      0 | 1 => "undo"
-      2 => copy free_lines[rng.below(free_lines.size)]
-      3 => copy ["hello", "dock", "wait for {1 + rng.below(8)}"][rng.below(3)]
-      else => aimless_line(edit rng, plain)
-    }
-
-    if line != "undo" {
-      before = copy plain
-      text = plain.play(line)
-      expect game.play(line) == text
-      if line == "hint" { hints += 1 }
-      if not text.ends_with(before.status()) {
-        has_stored = text.contains("(stored in ")
-        without_last = if has_stored { none } else { before }
-      }
-    } else if without_last.take() is some(kept) {
-      plain = kept
-      hints += 1
-      expect game.play(line) == taken_back + plain.status()
-    } else if has_stored {
-      game.expect_refusal("undo", too_late)
-    } else {
-      game.expect_no_undo()
-    }
-
-    expect game.hints_taken == if fuel is none { 0 } else { hints }
-    if game.stage != :holding { return }
-  }
 }

@@ -18,6 +18,18 @@ pub fn reply_to(edit game: Game, line: Str) -> Text {
   copy game.play(line).cut_text("\n-- Light").0
 }
 
+// What's printed after any reply: the status line, or the last words of a game that has ended.
+pub fn closing_of(game: Game) -> Text { (copy game).play("") }
+
+// Expects that the line gets this reply, and changes nothing.
+pub fn expect_refusal(edit game: Game, line: Str, reply: Str) {
+  before = copy game
+  expect game.play(line) == reply + closing_of(before)
+  expect game == before
+}
+
+pub const taken_back = "You take it back.\n"
+
 // The lines that a hint says to type, in order.
 pub fn lines_to_type(hint: Str) -> List<Text> {
   parts = hint.split('"').list()
@@ -31,6 +43,9 @@ pub const best_play = [
   "wait for 3", "ask me", "ask crew", "ask lifeboat", "say 5", "ask docking", "say 8", "say 4",
   "ask storm", "say 16", "say 12", "say 20", "dock",
 ]
+
+// A game in which EYES holds that the pilot is Tamsin, as note 6, and it's light 2.
+pub fn recognized() -> Game { after(["wait for 3", "ask me", "wait for 1", "say 4"]) }
 
 // A game in which PROCEDURE holds all that docking needs, and it's light 7.
 pub fn convinced() -> Game {
