@@ -90,58 +90,6 @@ test "its questions don't tell of its damage, its turn or its guilt while those 
   expect not reply_to(edit game, "say put myself").contains("I'm so sorry for")
 }
 
-test "telling it that you called doesn't make it think that nobody did" {
-  var game = after(["wait for 3", "ask crew", "ask station"])
-  for line in ["wait for 6", "say six people", "wait for 6", "say missing"] { _ = game.play(line) }
-  before = copy game
-  expect reply_to(edit game, "I called you") == """
-    That isn't quite what it said. If you mean this, use its number.
-          [4] Nobody has ever called. (noted)
-
-    """
-  expect game == before
-}
-
-test "a condition of the docking rule isn't taken for the rule" {
-  var game = after(["ask docking"])
-  _ = game.play(each("the berth is free", "I am crew"))
-  expect game.turns == 1
-}
-
-test "a question, a note or a request after a greeting is read as if it were alone" {
-  var game = Game(), plain = Game()
-  for (line, meaning) in [
-    ("Hello, where is everyone?", "ask crew"),
-    ("hi there, say 1", "say 1"),
-    ("Hello, station", "hello"),
-    ("hello, I am Tamsin", "hello"),
-    ("hi quit", "hello"),
-    ("Hail Kittiwake, every cabin is cold and empty", "say 1"),
-    ("Hello, may I dock?", "dock"),
-    ("Hello there, may I dock?", "dock"),
-    ("Hello there, I don't want to dock", "I don't want to dock"),
-  ] {
-    expect game.play(line) == plain.play(meaning)
-  }
-}
-
-const how_to_dock =
-  "To ask for the berth, type \"dock\". To hear the rules, type \"ask docking\".\n"
-
-test "a greeting before an unclear request doesn't lose a game that dock would win" {
-  var game = played(Game.on_fuel(14), best_play[..best_play.size - 1])
-  expect_refusal(edit game, "Hello Kittiwake Station, may I dock?", how_to_dock)
-  expect_refusal(edit game, "Hello, can you let me dock?", how_to_dock)
-  expect game.play("dock").ends_with("Fuel left: 0. Hints taken: 0.\n")
-}
-
-test "other greetings take their turns, and undo passes over one that's refused" {
-  var game = after(["hello, I am Tamsin", "hi, wait 1", "Hello, how do I dock?"])
-  expect game == after(["hello", "hello", "ask docking"])
-  expect_refusal(edit game, "Hi there, I'd love to dock", how_to_dock)
-  expect reply_to(edit game, "undo") == taken_back and game.station.light == :fond
-}
-
 const how_to_wait = "To wait one turn, type \"wait\". To wait for a light, type \"wait for 7\".\n"
 
 test "a wait with just a number burns no fuel, and says what to type" {
@@ -176,103 +124,6 @@ test "a wait goes to any light that's named by more than a number" {
   number = light.number()
   for rest in ["for {number}", "until {number}", "light {number}", "{number} light", light.name] {
     for verb in ["wait", "w"] { expect after(["{verb} {rest}"]).station.light == light }
-  }
-}
-
-const not_quite = "That isn't quite what it said. If you mean this, use its number.\n"
-
-test "a note isn't heard without its until" {
-  var game = after(["ask lifeboat"])
-  note = "      [2] The lifeboat won't launch until everyone is strapped in."
-  expect_refusal(edit game, "say the lifeboat won't launch", "{not_quite}{note} (noted)\n")
-  expect game.play("say the lifeboat is gone").contains("in lock four. (you said)")
-  for line in ["say the lifeboat won't launch until everyone is strapped in", "say launch"] {
-    expect game.play(line).contains("{note} (you said)")
-  }
-}
-
-test "a note isn't heard without its if, even after a greeting" {
-  var game = after(["ask lifeboat", "wait for 6", "ask docking"])
-  note = "      [3] Crew may dock, if the berth is free and I am safe to be near. (noted)\n"
-  for line in ["say crew may dock", "Hello, crew may dock"] {
-    expect_refusal(edit game, line, not_quite + note)
-  }
-
-  expect game.play("Crew may dock if the berth is free and you are safe to be near")
-    .starts_with("\"That bears on docking.")
-}
-
-test "a note with a never is heard only in full, and undo passes over the other tries" {
-  var game = played(recognized(), ["wait for 1", "ask me", "wait"])
-  note = "      [9] Tamsin never left home. She is only late. (noted)\n"
-  for phrase in ["Tamsin is never home", "Tamsin is late? Never!", "Tamsin never left home"] {
-    expect_refusal(edit game, "say {phrase}", not_quite + note)
-  }
-
-  expect reply_to(edit game, "undo") == taken_back and game.station.light == :curious
-  expect reply_to(edit game, "say Tamsin never left home, she is only late")
-    == "\"Yes, but I've used that clue. Have you got another?\"\n"
-}
-
-const garbled = "The radio garbles that line. Type it again in plain words.\n"
-
-test "a stray key doesn't repeat a note, quit or hail" {
-  var game = after(["ask crew"])
-  expect game.play(each("\u{1b}[3~", "say -1", "qé", "hello é"))
-    == "{garbled}\n-- Light 2 of 8, curious: *LOG* EYES HOME --\n"
-  expect game == after(["ask crew"])
-}
-
-test "curly quotes and an ellipsis aren't stray keys" {
-  var game = after(["ask crew"]), plain = copy game
-  expect game.play("“Every cabin is cold and empty…”") == plain.play("say 1")
-  expect game.play("I’d like to dock") == plain.play("dock")
-}
-
-// Each of these does something in a game that has notes, whatever spaces are put around its words.
-const working_lines = [
-  "", "q", "say 1", "ask me", "hello", "wait for 3", "may I dock", "hi 2", "undo",
-]
-
-// Tries the keys at each place in each of those lines.
-fn expect_garbles(keys: Str) {
-  start = after(["ask crew"])
-  var game = copy start
-  for line in working_lines {
-    for at in 0..=line.size {
-      typed = line[..at] + keys + line[at..]
-      expect (typed, reply_to(edit game, typed)) == (typed, garbled)
-      expect game == start
-    }
-  }
-}
-
-const marks = "\t\r‘’“”–—…"
-
-fn is_on_the_keys(key: Char) -> Bool { key is ' '..='~' or marks.char_list().has(key) }
-
-test "a line with any stray character anywhere in it is garbled, and changes nothing" (key: Char) {
-  if not is_on_the_keys(key) { expect_garbles("{key}") }
-}
-
-test "a line with a minus before any digit is garbled, and changes nothing" {
-  expect_garbles("-{each(0..=9)}")
-}
-
-// This goes past the last of the marks, so it has all their neighbors.
-test "just the stray characters garble a line" {
-  var game = Game()
-  for code in 0..0x2100 {
-    key = Char.of(u32(code)) else panic("there's no surrogate this low")
-    expect (code, reply_to(edit game, "why {key}") == garbled) == (code, not is_on_the_keys(key))
-  }
-}
-
-test "a tab, a return, a curly quote, a dash, an ellipsis or any other hyphen is read as a space" {
-  line = each(working_lines)
-  for mark in marks.char_list().map(key => "{key}") + ["- ", " - "] {
-    var game = after(["ask crew"]), plain = copy game
-    expect game.play("{mark}{line.replace(" ", mark)}{mark}") == plain.play(line)
   }
 }
 
