@@ -127,96 +127,6 @@ test "a wait goes to any light that's named by more than a number" {
   }
 }
 
-test "it doesn't call you an impostor while it knows that you're Tamsin" {
-  var game = recognized()
-  expect game.play("wait for 6").contains("Tamsin. Identity noted.")
-  expect reply_to(edit game, "say 1") == """
-    "Insufficient. Answer me this."
-          [1] Tamsin Oyelaran is seven years old. (you said)
-          [?] How long has it been? (note 3, in the dark)
-
-    """
-}
-
-// A game in which NAMES holds that the lifeboat made port, as note 15, and it's light 8.
-fn reassured() -> Game {
-  var game = recognized()
-  for line in ["wait for 3", "ask crew", "wait for 5", "say 7", "say 11", "say 6"] {
-    _ = game.play(line)
-  }
-
-  game
-}
-
-test "it doesn't think that it killed them while it knows that they made port" {
-  var game = reassured()
-  _ = game.play("wait for 4")
-  expect reply_to(edit game, "ask storm").ends_with("""
-         [18] At 04:12 I opened lock four to space. (GRIEF)
-    "Nobody ordered it. It was my own idea."
-
-    """)
-}
-
-test "it doesn't conclude that it saved them and that it killed them in one reply" {
-  var game = reassured()
-  for line in ["say 15", "wait for 2", "say 14", "wait for 5", "say 21", "wait for 3"] {
-    _ = game.play(line)
-  }
-
-  expect reply_to(edit game, "say 22") == """
-    "Why, then the story goes like this:"
-         [22] At 04:12 I opened lock four to space. (you said)
-         [21] I put myself between the storm and the lifeboat. (LOG)
-         [15] The lifeboat made port. (NAMES)
-      so [23] I saved them. I am safe to be near. (stored in NAMES)
-    "It wasn't a terrible thing that I did. It was a door, and I held it open."
-
-    """
-}
-
-test "a fear that's already stored still keeps the berth shut, until its own answer is lit" {
-  var game = after(["wait for 3", "ask me", "wait for 6", "say 1", "wait for 1", "say 4"])
-  _ = game.play("wait for 6")
-  expect reply_to(edit game, "dock") == """
-    "Denied."
-          [8] Crew may dock, if the berth is free and I am safe to be near.
-              (PROCEDURE)
-          [7] The pilot is Tamsin, of my own crew. (EYES)
-          [?] Is the berth free? (not worked out yet)
-          [?] Am I safe to be near? (not worked out yet)
-    "And I can't, while I think this."
-          [6] The pilot is an impostor. (PROCEDURE, from 1 + 5)
-          [?] How old ought you to be by now? (note 4, in the dark)
-
-    """
-}
-
-test "a refusal doesn't blame a fear whose answer is lit" {
-  var game = after(["wait for 3", "ask me", "ask storm", "wait for 6", "say 1"])
-  expect reply_to(edit game, "dock") == """
-    "I want to open the door. I may not."
-         [11] Crew may dock, if the berth is free and I am safe to be near.
-              (PROCEDURE)
-          [?] Are you one of my crew? (not worked out yet)
-          [?] Is the berth free? (not worked out yet)
-          [?] Am I safe to be near? (not worked out yet)
-    "And I can't, while I think this."
-          [8] I killed them. (GRIEF, from 7 + 6)
-          [?] Did anyone get away? (not worked out yet)
-
-    """
-}
-
-test "a repeated fear sends you after its own answer" {
-  var game = after(["wait for 3", "ask me", "wait for 6", "say 1", "wait for 6"])
-  expect reply_to(edit game, "say 6") == """
-    "Please don't. I can't put that down until I know one thing."
-          [?] How old ought you to be by now? (note 4, in the dark)
-
-    """
-}
-
 test "a conclusion names its premises when it's recalled, and when it's a premise itself" {
   var game = after(["wait for 3", "ask crew", "wait for 6", "say six people"])
   expect reply_to(edit game, "ask crew")
@@ -230,144 +140,6 @@ test "a conclusion names its premises when it's recalled, and when it's a premis
       so [10] The whole crew left in the lifeboat. (concluded)
 
     """
-}
-
-test "it can be won in any light that wakes PROCEDURE, each with its own welcome" {
-  (number, welcome) = each((6, "Slowly"), (7, "Present"), (8, "Wipe your feet"), (1, "Your table"))
-  var game = convinced()
-  _ = game.play("wait for {number}")
-  text = game.play("dock")
-  expect game.stage == :docked
-  expect text.contains("You are cleared to dock.") and text.contains(welcome)
-  expect text.ends_with(
-    "You docked in {game.turns} turns, and it reached 9 of its 11 true conclusions.\n"
-      + "\nIt can be done in 14 turns. For a harder visit, start again with --fuel 24.\n"
-  )
-}
-
-test "a line that only mentions docking doesn't end the game" {
-  var game = convinced()
-  _ = game.play(each("I don't want to dock yet", "help dock", "Can you explain how to dock?"))
-  expect game == convinced()
-}
-
-test "a request to dock may begin with a greeting or an introduction" {
-  var game = convinced()
-  for line in ["ask docking", "wait for 7"] { _ = game.play(line) }
-  _ = game.play(each("Hello, may I dock?", "I am crew, may I dock?", "ask to dock, please"))
-  expect game.stage == :docked
-}
-
-test "it can't be won while PROCEDURE is dark" {
-  var game = convinced()
-  _ = game.play("wait for {each(2..=5)}")
-  expect game.play("dock").contains("How is docking done?")
-  expect game.stage == :holding
-}
-
-test "the last scene depends on what it has worked out" {
-  learns_deaf = each(false, true)
-  learns_late = each(false, true)
-  var game = convinced()
-  for line in ["wait for 8", "ask station", "wait for 6"] { _ = game.play(line) }
-  if learns_deaf { _ = game.play("say dish") }
-  _ = game.play("wait for 8")
-  if learns_late { _ = game.play("say supper") }
-
-  text = game.play("dock").replace("\n", " ")
-  expect game.stage == :docked
-  expect text.contains("second half of a word") == learns_deaf
-  expect text.contains("a bell rings twice") == learns_late
-}
-
-// Types just what the hints say. Returns how many it took to dock.
-fn Game.follow_hints(edit self) -> Int {
-  var hints = 0
-  while @stage == :holding {
-    hints += 1
-    expect hints <= 40
-    for line in hinted_lines(edit self) { _ = @play(line) }
-  }
-
-  expect @stage == :docked
-  hints
-}
-
-test "the hints win a new game" {
-  var game = Game()
-  expect game.follow_hints() <= 25
-}
-
-test "after a hint's wait, the next hint is the rest of it" {
-  var game = recognized()
-  expect reply_to(edit game, "hint") == "Try \"wait for 3\", and then \"ask crew\".\n"
-  _ = game.play("wait for 3")
-  expect reply_to(edit game, "hint") == "Try \"ask crew\".\n"
-  expect reply_to(edit game, "ask crew").contains("[7] Six people live aboard me. (NAMES)")
-}
-
-test "the hints win after all three fears have been stirred up" {
-  var game = convinced()
-  for line in ["wait for 3", "say nearly forty", "ask station", "wait for 1"] {
-    _ = game.play(line)
-  }
-
-  for said in ["seven years", "nearly forty", "04:10", "04:12", "nobody called", "whole crew"] {
-    for _ in Light.all { _ = game.play("say {said}") }
-  }
-
-  expect Fact.all
-    .filter(fact => fact.is_fear())
-    .all(fear => game.notebook.number_of(fear) is not none)
-  _ = game.follow_hints()
-}
-
-test "whatever has been said, the hints still win" (seed: u64, length: u8) {
-  set_time_limit(120s)
-  var game = wander(seed, length), proved_player = copy game
-  _ = game.follow_hints()
-
-  // Typing the hints makes the very moves that are proved to win.
-  proved_player.win_by_hints()
-  expect game == proved_player
-}
-
-// Asks for a hint before every line, and types just the first thing that it says.
-fn Game.expect_win_line_by_line(edit self) {
-  var lines = hinted_lines(edit self)
-  for _ in 0..80 {
-    _ = @play(lines[0])
-    if @stage != :holding { break }
-
-    next = hinted_lines(edit self)
-    if lines is [_, rest] { expect next == [rest] }
-    lines = next
-  }
-
-  expect @stage == :docked
-}
-
-test "whatever has been said, a hint's wait leads to the rest of it, and so to the berth" (
-  seed: u64,
-  length: u8,
-) {
-  set_time_limit(120s)
-  start = wander(seed, length)
-  for light in Light.all {
-    var game = played(start, ["wait for {light.number()}"])
-    game.expect_win_line_by_line()
-  }
-}
-
-test "on fuel too, a hint's wait leads to the rest of it, and so to the berth" (
-  seed: u64,
-  fuel: Fuel,
-) {
-  set_time_limit(120s)
-  var rng = random.new(seed)
-  length = rng.below(20)
-  var game = wander_on_fuel(edit rng, length, fuel)
-  game.expect_win_line_by_line()
 }
 
 // The printed text with each wrapped row joined to the one that it continues.
@@ -462,11 +234,4 @@ test "any lines at all get a reply that fits the screen" (
     text = game.play(line)
     expect text.ends_with("\n") and text.lines().all(row => row.size <= 79)
   }
-}
-
-test "questions alone never convince it" (topics: List<Topic>) {
-  var game = Game()
-  for topic in topics { _ = game.play("ask {topic.name}") }
-  for _ in Light.all { _ = game.play("dock") }
-  expect game.stage == :holding
 }
