@@ -2,7 +2,7 @@
 import /src/facts { Topic }
 import /src/game { Game }
 import /src/sky { Light }
-import /src/visits { convinced }
+import /src/visits { convinced, played }
 
 test "it can be won in any light that wakes PROCEDURE, each with its own welcome" {
   (number, welcome) = each((6, "Slowly"), (7, "Present"), (8, "Wipe your feet"), (1, "Your table"))
@@ -50,6 +50,51 @@ test "the last scene depends on what it has worked out" {
   expect game.stage == :docked
   expect text.contains("second half of a word") == learns_deaf
   expect text.contains("a bell rings twice") == learns_late
+}
+
+// A convinced game in which PROCEDURE also holds that the station went deaf, and it's light 7.
+fn aware_of_deafness() -> Game {
+  played(convinced(), ["wait for 8", "ask station", "wait for 6", "say 24"])
+}
+
+test "in light 7 it calls the roll, and hears the messages if it knows that it went deaf" {
+  var game = aware_of_deafness()
+  expect game.play("dock").ends_with("""
+    "Oyelaran, Tamsin," it says, calling the roll. It waits. You find that you
+    can't speak, and then that you can. "Present," you say.
+
+    You match the tumble, and the clamps close. You run a cable from your ship to
+    its power bus, and for the first time in thirty-one years all six banks are
+    awake together.
+
+    You patch in your radio, and play it the messages that never arrived. There are
+    hundreds. The first begins with the second half of a word.
+
+    You docked in 55 turns, and it reached 10 of its 11 true conclusions.
+
+    It can be done in 14 turns. For a harder visit, start again with --fuel 24.
+
+    """)
+}
+
+test "in light 8 it calls you in, and can have reached every true conclusion" {
+  var game = played(aware_of_deafness(), ["wait for 8", "say 7", "wait for 8"])
+  expect game.play("dock").ends_with("""
+    "In you come, then," it says. "Wipe your feet. And don't run in the galley."
+
+    You match the tumble, and the clamps close. You run a cable from your ship to
+    its power bus, and for the first time in thirty-one years all six banks are
+    awake together.
+
+    You patch in your radio, and play it the messages that never arrived. There are
+    hundreds. The first begins with the second half of a word. In the galley, a
+    bell rings twice.
+
+    You docked in 64 turns, and it reached 11 of its 11 true conclusions.
+
+    It can be done in 14 turns. For a harder visit, start again with --fuel 24.
+
+    """)
 }
 
 test "questions alone never convince it" (topics: List<Topic>) {

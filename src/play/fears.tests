@@ -1,6 +1,6 @@
 // When a fear arises, and what it takes to quiet one.
 import /src/game { Game }
-import /src/visits { after, recognized, reply_to }
+import /src/visits { after, played, recognized, reply_to }
 
 test "it doesn't call you an impostor while it knows that you're Tamsin" {
   var game = recognized()
@@ -88,6 +88,38 @@ test "a repeated fear sends you after its own answer" {
   expect reply_to(edit game, "say 6") == """
     "Please don't. I can't put that down until I know one thing."
           [?] How old ought you to be by now? (note 4, in the dark)
+
+    """
+}
+
+test "it fears that it was abandoned, until it knows that it went deaf" {
+  var game =
+    after(["wait for 3", "ask crew", "ask station", "wait for 6", "say 1", "wait for 6", "say 6"])
+  expect reply_to(edit game, "say 9") == """
+    "Then I am bound to say:"
+          [9] The whole crew left in the lifeboat. (you said)
+          [4] Nobody has ever called. (GRIEF)
+      so [10] They left me, and chose never to call. (stored in NAMES)
+    "Not once. I must have been a very poor home."
+    "I would like to follow you there. I cannot yet."
+          [9] The whole crew left in the lifeboat. (you said)
+          [?] What was my last maneuver? (try: ask storm)
+          [?] Is my hull sound? (try: ask station)
+    "And another thing."
+          [9] The whole crew left in the lifeboat. (you said)
+          [?] Are you one of my crew? (not worked out yet)
+
+    """
+  expect reply_to(edit game, "say 10") == """
+    "Please don't. I can't put that down until I know one thing."
+          [?] Would I have heard a call? (not worked out yet)
+
+    """
+
+  game = played(game, ["ask station", "wait for 5", "say 12"])
+  expect reply_to(edit game, "say 10") == """
+    "I did think so, once. But I know better."
+         [14] The voices didn't stop. I went deaf. (EYES, from 13 + 12 + 11)
 
     """
 }

@@ -24,6 +24,31 @@ test "the hints win a new game" {
   expect game.follow_hints() <= 25
 }
 
+test "a new game gets these ten hints, which take 46 turns" {
+  var game = Game()
+  hints: List<List<Text>> = [
+    ["wait for 3", "ask me"],
+    ["wait for 1", "say 4"],
+    ["wait for 3", "ask crew"],
+    ["wait for 1", "say 7"],
+    ["wait for 1", "say 11"],
+    ["wait for 1", "say 14"],
+    ["wait for 1", "say 15"],
+    ["say 14"],
+    ["wait for 4", "say 20"],
+    ["wait for 6", "dock"],
+  ]
+
+  for lines in hints {
+    for at, line in lines {
+      expect hinted_lines(edit game) == lines[at..]
+      _ = game.play(line)
+    }
+  }
+
+  expect game.stage == :docked and game.turns == 46
+}
+
 test "after a hint's wait, the next hint is the rest of it" {
   var game = recognized()
   expect reply_to(edit game, "hint") == "Try \"wait for 3\", and then \"ask crew\".\n"

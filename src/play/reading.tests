@@ -1,5 +1,7 @@
-// What a line does to the game when it opens with a greeting, or nearly repeats a note.
+// What a line does to the game when it opens with a greeting, nearly repeats a note, or isn't
+// understood.
 import /src/game { Game }
+import /src/narration
 import /src/visits { after, best_play, expect_refusal, played, recognized, reply_to, taken_back }
 
 test "a question, a note or a request after a greeting is read as if it were alone" {
@@ -87,4 +89,33 @@ test "a condition of the docking rule isn't taken for the rule" {
   var game = after(["ask docking"])
   _ = game.play(each("the berth is free", "I am crew"))
   expect game.turns == 1
+}
+
+test "a line with too many notes, or an unknown topic or light, is told what's wrong" {
+  var game = after(["ask lifeboat", "ask crew"])
+  expect_refusal(
+    edit game,
+    "say lock four",
+    """
+      Which one? Use its number.
+            [1] The lifeboat is gone from its cradle in lock four. (noted)
+            [4] At 04:10 the crew ran into lock four. (noted)
+
+      """,
+  )
+
+  ways_to_wait = "You can wait one turn, for a light from 1 to 8, or for a bank by its name.\n"
+  for (line, reply) in [
+    ("say 1 and 2", "It can hold only one statement of yours at a time.\n"),
+    ("ask cheese", "You can ask about: me, crew, docking, lifeboat, storm, station.\n"),
+    ("wait for 9", ways_to_wait),
+    ("wait three", ways_to_wait),
+  ] {
+    expect_refusal(edit game, line, reply)
+  }
+}
+
+test "a question mark with no words gets the help" {
+  var game = Game()
+  expect reply_to(edit game, each("help", "?", "?!")) == narration.help and game == Game()
 }

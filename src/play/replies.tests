@@ -2,7 +2,7 @@
 import random
 import /src/facts { Fact, Topic }
 import /src/game { Game }
-import /src/visits { after, aimless_line, closing_of, convinced, reply_to, wander }
+import /src/visits { after, aimless_line, closing_of, convinced, played, reply_to, wander }
 
 test "the notes say where each statement is, and which are awake" {
   var game = after(["wait for 3", "ask me"])
@@ -38,6 +38,44 @@ test "a conclusion names its premises when it's recalled, and when it's a premis
           [8] The lifeboat is gone from its cradle in lock four. (remembered)
           [9] The lifeboat won't launch until everyone is strapped in. (remembered)
       so [10] The whole crew left in the lifeboat. (concluded)
+
+    """
+}
+
+test "a second copy of a conclusion keeps its number and its premises, and names both banks" {
+  var game = after(["ask crew", "wait for 3", "say 1"])
+  expect reply_to(edit game, "say 1") == """
+    "Then this, too, is so:"
+          [4] Six people live aboard me. (NAMES)
+          [1] Every cabin is cold and empty. (you said)
+      so  [5] The crew are missing. (stored in GRIEF)
+    "I knew that. Now I know it twice."
+
+    """
+
+  game = played(game, ["wait for 6", "say 5"])
+  expect reply_to(edit game, "why 1") == """
+    That's no conclusion. It has always remembered it.
+          [1] Every cabin is cold and empty. (EYES)
+
+    """
+  expect reply_to(edit game, "why 8") == """
+          [5] The crew are missing. (concluded, from 4 + 1)
+          [6] The lifeboat is gone from its cradle in lock four. (remembered)
+          [7] The lifeboat won't launch until everyone is strapped in. (remembered)
+      so  [8] The whole crew left in the lifeboat. (concluded)
+
+    """
+  expect reply_to(edit game, "notes") == """
+    Your notes. Those with a + are in a bank that's lit now.
+          [1] Every cabin is cold and empty. (EYES)
+       +  [2] Nobody has signed out. (PROCEDURE)
+          [3] They are always late for supper. (HOME)
+       +  [4] Six people live aboard me. (NAMES)
+       +  [5] The crew are missing. (NAMES GRIEF, from 4 + 1)
+          [6] The lifeboat is gone from its cradle in lock four. (EYES)
+       +  [7] The lifeboat won't launch until everyone is strapped in. (PROCEDURE)
+       +  [8] The whole crew left in the lifeboat. (PROCEDURE, from 5 + 6 + 7)
 
     """
 }
