@@ -258,7 +258,7 @@ fn Game.wait(edit self, until: Until) -> Text {
   }
 
   turns = found else panic("a tumble has every light, and makes every bank the brightest")
-  if turns == 0 { return "That's the light now.\n" }
+  if turns == 0 { return narration.no_need_to_wait }
 
   prove takes(:wait(until), @station.light, turns) and turns < 8
   var taken = 0
@@ -270,7 +270,7 @@ fn Game.wait(edit self, until: Until) -> Text {
     if @stage is :stranded(_) { break }
   }
 
-  "You drift for {taken.with_noun("turn", "turns")}.\n{@greeting()}"
+  narration.drift(taken) + @greeting()
 }
 
 fn Game.turn(edit self) {
@@ -323,7 +323,7 @@ fn Game.undo(edit self) -> Text {
 
   self = Game { ..earlier.value, hints_taken: @hints_taken }
   @count_hint()
-  "You take it back.\n"
+  narration.taken_back
 }
 
 fn Game.closing(self) -> Text {

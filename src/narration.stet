@@ -1,4 +1,5 @@
-// The words that aren't the station's: the opening, the help, and what a misread line gets.
+// The words that aren't the station's: the opening, the help, the replies to wait, undo and quit, a
+// loss, and what a misread line gets.
 import ./command { Confusion }
 import ./fuel { Shortfall }
 import ./notebook { Notebook }
@@ -49,8 +50,14 @@ pub const help = """
 
   """
 
+pub const no_need_to_wait = "That's the light now.\n"
+
+pub fn drift(turns: Int) -> Text { "You drift for {turns.with_noun("turn", "turns")}.\n" }
+
+pub const taken_back = "You take it back.\n"
 pub const nothing_to_take_back = "There's nothing that you can take back.\n"
 pub const conclusion_stands = "You can't take that back: the station drew a conclusion from it.\n"
+
 pub const farewell = "You back away. Behind you, the station goes on turning.\n"
 
 pub fn loss(shortfall: Shortfall, notebook: Notebook) -> Text {
