@@ -156,7 +156,6 @@ fn Game.talk(edit self, prompt: Prompt) -> Text {
   claim @turns == old @turns + 1
   claim @station.has_grown_from(old @station)
   claim learns(:talk(prompt), old @station, @station)
-  claim takes_notes(prompt, old self, @notebook)
   claim @notebook.keeps_numbers_of(old @notebook)
 
   // Nothing goes into the notes unless the station's reply has just quoted it.
@@ -206,17 +205,6 @@ fn Game.talk(edit self, prompt: Prompt) -> Text {
 
   prove every conclusion in conclusions { @notebook.has_premises_of(conclusion.fact) }
   proof notes_are_complete(@notebook, @station)
-
-  // It also has all that was lit on a question's topic.
-  prove every memory in awake.memories {
-    if prompt == :ask(memory.fact.topic) { quotes(lines, memory.fact) }
-  }
-
-  prove every fact: Fact {
-    if (old @station).wakes(fact, awake.light) {
-      any memory in awake.memories { memory.fact == fact }
-    }
-  }
 
   var text = screen.reply(@notebook, lines)
   is_cleared = conclusions.any(conclusion => conclusion.fact == :cleared)

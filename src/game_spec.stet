@@ -13,7 +13,7 @@ spec fn follows_the_rules(action: Command, before: Game, after: Game) -> Bool {
     and after.has_come_to(stage_after(action, before.station, before.stage))
     and after.notebook.keeps_numbers_of(before.notebook)
     and if action is :talk(prompt) {
-      takes_notes(prompt, before, after.notebook)
+      takes_just_the_notes(prompt, before.station, before.notebook, after.notebook)
     } else {
       after.notebook == before.notebook
     }
@@ -79,17 +79,7 @@ spec fn learns(action: Command, before: Station, after: Station) -> Bool {
   }
 }
 
-// No note is lost, and a question gets a note of everything on its topic that was lit.
-spec fn takes_notes(prompt: Prompt, before: Game, after: Notebook) -> Bool {
-  opaque
-  every fact: Fact {
-    if before.notebook.has(fact)
-        or (prompt == :ask(fact.topic) and before.station.wakes(fact, before.station.light)) {
-      after.has(fact)
-    }
-  }
-}
-
+// Whether the later notes have just the earlier ones, and those that the prompt's reply calls for.
 spec fn takes_just_the_notes(
   prompt: Prompt,
   station: Station,

@@ -95,6 +95,25 @@ proof fn quotes_become_notes(before: Game, prompt: Prompt, lines: [Line], after:
   }
 }
 
+// No note is lost, and a question gets a note of everything on its topic that was lit.
+proof fn talking_misses_no_note(
+  prompt: Prompt,
+  station: Station,
+  before: Notebook,
+  after: Notebook,
+) {
+  require takes_just_the_notes(prompt, station, before, after)
+  claim every fact: Fact {
+    if before.has(fact) or (prompt == :ask(fact.topic) and station.wakes(fact, station.light)) {
+      after.has(fact)
+    }
+  }
+
+  prove every fact: Fact {
+    reason.is_lit(station.mind(), fact) == station.wakes(fact, station.light)
+  }
+}
+
 proof fn position_keeps_step(action: Command, before: Game, after: Game) {
   require learns(action, before.station, after.station)
   require if action is :talk(prompt) {

@@ -81,6 +81,7 @@ fn Game.take_hint(edit self) {
   }
 
   // A useful move that doesn't dock adds a note or a memory.
+  proof talking_misses_no_note(move.prompt, waited, old @notebook, @notebook)
   prove @stage == :docked or has_learned(old @station, old @notebook, @station, @notebook)
   prove @stage == :docked
       or left_to_learn(@station, @notebook) < left_to_learn(old @station, old @notebook) by {
