@@ -150,12 +150,16 @@ fn Game.perform(edit self, action: Command) -> Text {
 fn Game.talk(edit self, prompt: Prompt) -> Text {
   // The only statements that the station ever hears repeated are those in the notes.
   proved require if prompt is :repeat(fact) { @notebook.has(fact) }
-  claim @has_come_to(stage_after(:talk(prompt), old @station, old @stage))
-  claim burns_fuel(old self, self)
-  claim takes_just_the_notes(prompt, old @station, old @notebook, @notebook)
+
+  // It takes one turn, which may end the game.
   claim @turns == old @turns + 1
-  claim @station.has_grown_from(old @station)
+  claim burns_fuel(old self, self)
+  claim @has_come_to(stage_after(:talk(prompt), old @station, old @stage))
+
+  // The station and the notes gain just what the rules call for, and lose nothing.
   claim learns(:talk(prompt), old @station, @station)
+  claim @station.has_grown_from(old @station)
+  claim takes_just_the_notes(prompt, old @station, old @notebook, @notebook)
   claim @notebook.keeps_numbers_of(old @notebook)
 
   // Nothing goes into the notes unless the station's reply has just quoted it.
@@ -177,34 +181,9 @@ fn Game.talk(edit self, prompt: Prompt) -> Text {
   awake = @station.mind()
   conclusions = @station.hear(prompt)
   lines = voice.reply(awake, prompt, conclusions)
-
-  // The station holds all that was noted before, and all that this reply quotes.
-  prove every memory: Memory {
-    if @notebook.lists(memory) { @station.memories.has(memory) }
-  }
-
-  prove every conclusion in conclusions {
-    @station.memories.has(Memory { fact: conclusion.fact, bank: awake.light.brightest })
-  }
-
-  prove every line in lines {
-    if line.memory() is some(memory) { @station.memories.has(memory) }
-  }
-
   note_down(edit @notebook, lines)
-  prove takes_just_the_notes(prompt, old @station, old @notebook, @notebook) by {
-    reply_quotes_what_it_should(awake, prompt, conclusions, lines)
-    quotes_become_notes(old self, prompt, lines, @notebook)
-  }
-
-  // The reply has each new conclusion and its premises, so the notes do too.
-  prove every conclusion in conclusions { @notebook.has(conclusion.fact) }
-  prove every conclusion in conclusions {
-    every premise in conclusion.premises { @notebook.has(premise.fact) }
-  }
-
-  prove every conclusion in conclusions { @notebook.has_premises_of(conclusion.fact) }
-  proof notes_are_complete(@notebook, @station)
+  proof hearing_teaches(prompt, conclusions, old @station, @station)
+  proof notes_keep_step(old self, prompt, conclusions, lines, @station, @notebook)
 
   var text = screen.reply(@notebook, lines)
   is_cleared = conclusions.any(conclusion => conclusion.fact == :cleared)
@@ -218,14 +197,7 @@ fn Game.talk(edit self, prompt: Prompt) -> Text {
 
 fn note_down(edit notebook: Notebook, lines: [Line]) {
   claim notebook.keeps_numbers_of(old notebook)
-  claim every memory: Memory {
-    notebook.lists(memory)
-      == ((old notebook).lists(memory) or any line in lines { line.memory() == memory })
-  }
-
-  claim every fact: Fact {
-    notebook.has(fact) == ((old notebook).has(fact) or quotes(lines, fact))
-  }
+  claim notes_down(lines, old notebook, notebook)
 
   for line in lines {
     if line.memory() is some(memory) { notebook.record(memory) }

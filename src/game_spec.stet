@@ -124,6 +124,13 @@ spec fn keeps_a_step(before: Game, after: Game) -> Bool {
   after.earlier is some(kept) and kept.value == Game { ..before, earlier: none }
 }
 
+// Whether the later notes have just the earlier ones, and the memories that these lines quote.
+spec fn notes_down(lines: [Line], before: Notebook, after: Notebook) -> Bool {
+  (every memory: Memory {
+    after.lists(memory) == (before.lists(memory) or any line in lines { line.memory() == memory })
+  }) and every fact: Fact { after.has(fact) == (before.has(fact) or quotes(lines, fact)) }
+}
+
 spec fn quotes(lines: [Line], fact: Fact) -> Bool {
   any line in lines { line.memory() is some(memory) and memory.fact == fact }
 }

@@ -1,6 +1,100 @@
 // Why the notes keep in step with the station.
 part of game
 
+// What Station.hear claims of the conclusions that it returns.
+spec fn are_drawn_from(conclusions: [reason.Conclusion], awake: mind.Mind, prompt: Prompt) -> Bool {
+  (every fact: Fact {
+    conclusions.any(drawn => drawn.fact == fact) == reason.should_draw(awake, prompt, fact)
+  })
+    and every drawn in conclusions {
+      drawn.premises.map(premise => premise.fact) == drawn.fact.premises()
+        and every premise in drawn.premises { reason.is_true_to_source(awake, prompt, premise) }
+    }
+}
+
+spec fn stores(conclusions: [reason.Conclusion], before: Station, after: Station) -> Bool {
+  bank = before.light.brightest
+  after.memories == before.memories + conclusions.map(drawn => Memory { fact: drawn.fact, bank })
+}
+
+// What voice.reply claims of the lines that it returns.
+spec fn is_reply(
+  lines: [Line],
+  awake: mind.Mind,
+  prompt: Prompt,
+  conclusions: [reason.Conclusion],
+) -> Bool {
+  (every drawn in conclusions { voice.states(lines, awake, drawn) })
+    and (every line in lines {
+      (voice.is_from_mind(line, awake, prompt) and voice.is_to_the_point(line, awake, prompt))
+        or any drawn in conclusions { voice.is_from_argument(line, awake, drawn) }
+    })
+    and (if prompt is :ask(topic) { voice.recalls_all(lines, awake, topic) })
+    and if prompt is not :dock or (conclusions.is_empty() and reason.is_lit(awake, :rule)) {
+      voice.ponders_all(lines, awake, prompt)
+    }
+}
+
+proof fn hearing_teaches(
+  prompt: Prompt,
+  conclusions: [reason.Conclusion],
+  before: Station,
+  after: Station,
+) {
+  require are_drawn_from(conclusions, before.mind(), prompt) and stores(conclusions, before, after)
+  claim learns(:talk(prompt), before, after)
+}
+
+// Once the station has heard a prompt and its reply has been noted down, the notes are again true
+// and complete, and have gained just what they should.
+proof fn notes_keep_step(
+  before: Game,
+  prompt: Prompt,
+  conclusions: [reason.Conclusion],
+  lines: [Line],
+  station: Station,
+  notebook: Notebook,
+) {
+  require if prompt is :repeat(said) { before.notebook.has(said) }
+  require are_drawn_from(conclusions, before.station.mind(), prompt)
+  require is_reply(lines, before.station.mind(), prompt, conclusions)
+  require stores(conclusions, before.station, station)
+  require notes_down(lines, before.notebook, notebook)
+
+  claim every memory: Memory {
+    if notebook.lists(memory) { station.memories.has(memory) }
+  }
+
+  claim every drawn in conclusions { notebook.has(drawn.fact) }
+  claim notebook.is_complete()
+  claim takes_just_the_notes(prompt, before.station, before.notebook, notebook)
+
+  // The station holds all that was noted before, and all that this reply quotes.
+  awake = before.station.mind()
+  prove every memory: Memory {
+    if before.notebook.lists(memory) { station.memories.has(memory) }
+  }
+
+  prove every drawn in conclusions {
+    station.memories.has(Memory { fact: drawn.fact, bank: awake.light.brightest })
+  }
+
+  prove every line in lines {
+    if line.memory() is some(memory) { station.memories.has(memory) }
+  }
+
+  reply_quotes_what_it_should(awake, prompt, conclusions, lines)
+  quotes_become_notes(before, prompt, lines, notebook)
+
+  // The reply has each new conclusion and its premises, so the notes do too.
+  prove every drawn in conclusions {
+    every premise in drawn.premises { notebook.has(premise.fact) }
+  }
+
+  prove every drawn in conclusions { notebook.has_premises_of(drawn.fact) }
+  notes_are_complete(notebook, station)
+}
+
 // Notes that are all true, and that have every conclusion's premises, can't lack a premise.
 proof fn notes_are_complete(notebook: Notebook, station: Station) {
   require every memory: Memory {
@@ -25,33 +119,13 @@ spec fn quotes_what_it_should(lines: [Line], awake: mind.Mind, prompt: Prompt) -
   }
 }
 
-// From what Station.hear and voice.reply claim, this works out just which facts a reply quotes.
 proof fn reply_quotes_what_it_should(
   awake: mind.Mind,
   prompt: Prompt,
   conclusions: [reason.Conclusion],
   lines: [Line],
 ) {
-  require every fact: Fact {
-    conclusions.any(drawn => drawn.fact == fact) == reason.should_draw(awake, prompt, fact)
-  }
-
-  require every drawn in conclusions {
-    drawn.premises.map(premise => premise.fact) == drawn.fact.premises()
-      and voice.states(lines, awake, drawn)
-      and every premise in drawn.premises { reason.is_true_to_source(awake, prompt, premise) }
-  }
-
-  require every line in lines {
-    (voice.is_from_mind(line, awake, prompt) and voice.is_to_the_point(line, awake, prompt))
-      or any drawn in conclusions { voice.is_from_argument(line, awake, drawn) }
-  }
-
-  require if prompt is :ask(topic) { voice.recalls_all(lines, awake, topic) }
-  require if prompt is not :dock or (conclusions.is_empty() and reason.is_lit(awake, :rule)) {
-    voice.ponders_all(lines, awake, prompt)
-  }
-
+  require are_drawn_from(conclusions, awake, prompt) and is_reply(lines, awake, prompt, conclusions)
   claim quotes_what_it_should(lines, awake, prompt)
 
   prove every drawn in conclusions { reason.should_draw(awake, prompt, drawn.fact) }
