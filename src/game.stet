@@ -210,14 +210,12 @@ fn Game.wait(edit self, until: Until) -> Text {
   claim @station.memories == (old @station).memories
   claim @notebook == old @notebook and @has_come_to(old @stage)
 
-  ahead = @station.light.onward()
-  found = match until {
-    :next_turn => some(1)
-    :light(wanted) => ahead.find(wanted)
-    :brightest(bank) => ahead.find_where(light => light.brightest == bank)
+  turns = match until {
+    :next_turn => 1
+    :light(wanted) => @station.light.turns_until(wanted)
+    :brightest(bank) => @station.light.turns_until_brightest(bank)
   }
 
-  turns = found else panic("a tumble has every light, and makes every bank the brightest")
   if turns == 0 { return narration.no_need_to_wait }
 
   prove takes(:wait(until), @station.light, turns) and turns < 8

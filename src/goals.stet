@@ -94,5 +94,5 @@ fn Goal.after(self, prompt: Prompt) -> Goal {
 
 // Whether the brightest bank will be lit after this many turns.
 fn stores_for_docking(light: Light, turns: Size) -> Bool {
-  Light.all[(Int(light) + turns) % Light.all.size].shines_on(light.brightest)
+  light.after(turns).shines_on(light.brightest)
 }

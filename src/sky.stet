@@ -40,17 +40,24 @@ pub fn Light.shines_on(self, bank: Bank) -> Bool {
   bank == @brightest or bank == @second or bank == @third
 }
 
-pub fn Light.next(self) -> Light { Light.all[(Int(self) + 1) % Light.all.size] }
+pub fn Light.after(self, turns: Size) -> Light { Light.all[(Int(self) + turns) % Light.all.size] }
+
+pub fn Light.next(self) -> Light { @after(1) }
 
 pub fn Light.turns_until(self, later: Light) -> Int {
   (Int(later) - Int(self)).floor_mod(Light.all.size)
+}
+
+pub fn Light.turns_until_brightest(self, bank: Bank) -> Int {
+  @onward().find_where(light => light.brightest == bank)
+    else panic("a tumble makes every bank the brightest")
 }
 
 // One whole tumble, starting with this light.
 pub fn Light.onward(self) -> List<Light> {
   claim every light: Light { result.has(light) }
 
-  List.filled_by(Light.all.size, turns => Light.all[(Int(self) + turns) % Light.all.size])
+  List.filled_by(Light.all.size, turns => @after(turns))
 }
 
 // Exactly one bank of each opposite pair is lit.

@@ -9,8 +9,10 @@ test "no two lights wake the same banks" {
 test "looking ahead agrees with turning" {
   start = each(Light.all)
   var light = start
-  for expected in start.onward() {
+  for turns, expected in start.onward() {
     expect light == expected
+    expect start.after(turns) == light and start.after(turns + 8) == light
+    expect start.turns_until(light) == turns
     light = light.next()
   }
 
