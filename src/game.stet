@@ -218,7 +218,7 @@ fn Game.wait(edit self, until: Until) -> Text {
 
   if turns == 0 { return narration.no_need_to_wait }
 
-  prove takes(:wait(until), @station.light, turns) and turns < 8
+  prove takes(:wait(until), @station.light, turns) and turns < sky.period
   var taken = 0
   while taken < turns {
     invariant 0 <= taken <= turns and @turns == old @turns + taken and @stage == old @stage

@@ -37,10 +37,10 @@ spec fn takes(action: Command, start: Light, turns: Int) -> Bool {
   opaque
   match action {
     :talk(_) | :hello | :wait(:next_turn) => turns == 1
-    :wait(:light(wanted)) => 0 <= turns < 8 and light_after(start, turns) == wanted
-    :wait(:brightest(bank)) => 0 <= turns < 8
-      and light_after(start, turns).brightest == bank
-      and every sooner in 0..turns { light_after(start, sooner).brightest != bank }
+    :wait(:light(wanted)) => 0 <= turns < sky.period and sky.light_after(start, turns) == wanted
+    :wait(:brightest(bank)) => 0 <= turns < sky.period
+      and sky.light_after(start, turns).brightest == bank
+      and every sooner in 0..turns { sky.light_after(start, sooner).brightest != bank }
     :why(_) | :notes | :sky | :hint | :undo | :help | :quit | :blank => turns == 0
   }
 }
@@ -51,7 +51,7 @@ spec fn keeps_time(action: Command, before: Game, after: Game) -> Bool {
   takes(action, before.station.light, turns)
     or (after.stage is :stranded(_)
       and turns > 0
-      and any planned in turns..8 { takes(action, before.station.light, planned) })
+      and any planned in turns..sky.period { takes(action, before.station.light, planned) })
 }
 
 // While a game on fuel goes on, each turn burns one unit, and the gauge stays true.
@@ -61,10 +61,6 @@ spec fn burns_fuel(before: Game, after: Game) -> Bool {
   before.stage != :holding
     or (tank.left == had.left - (after.turns - before.turns)
       and (after.has_true_gauge() or not before.has_true_gauge()))
-}
-
-spec fn light_after(start: Light, turns: Int) -> Light {
-  Light.all[(Int(start) + turns).floor_mod(8)]
 }
 
 // Whether the later station has just the memories that this command leaves the earlier one with.

@@ -30,7 +30,7 @@ pub spec fn Position.stands_for(self, station: Station, notebook: Notebook) -> B
 }
 
 pub spec fn Position.drifted(self, turns: Int) -> Position {
-  Position { ..self, light: Light.all[(Int(@light) + turns).floor_mod(8)] }
+  Position { ..self, light: sky.light_after(@light, turns) }
 }
 
 const conclusions = Fact.all.filter(fact => fact.is_conclusion())

@@ -25,7 +25,7 @@ pub spec fn needs(position: Position, turns: Int) -> Bool {
 
 pub spec fn Way.is_best_from(self, start: Position) -> Bool {
   opaque
-  waits = (Int(@first_move.light) - Int(start.light)).floor_mod(8)
+  waits = sky.turns_between(start.light, @first_move.light)
   needs(start, @turns)
     and is_longest_wait(waits, start, @turns)
     and begins_a_way(@first_move.prompt, start.drifted(waits), @turns - waits)
@@ -33,7 +33,7 @@ pub spec fn Way.is_best_from(self, start: Position) -> Bool {
 
 // Whether a way that docks in this many turns can begin with these waits, but not with one more.
 pub spec fn is_longest_wait(waits: Int, start: Position, turns: Int) -> Bool {
-  0 <= waits < min(turns, 8)
+  0 <= waits < min(turns, sky.period)
     and (every done in 0..=waits { convinces(start.drifted(done), turns - 1 - done) })
     and not convinces(start.drifted(waits).after_waiting(), turns - 2 - waits)
 }
@@ -101,7 +101,8 @@ fn Search.after_longest_wait(edit self, start: Goal) -> Goal {
   claim not convinces(result.position.after_waiting(), result.turns - 1)
 
   // A whole tumble would come back to the start with turns to spare, so no wait is that long.
-  prove start.position.drifted(0) == start.position and start.position.drifted(8) == start.position
+  prove start.position.drifted(0) == start.position
+    and start.position.drifted(sky.period) == start.position
   var goal = start
   while goal.turns > 0 {
     later = goal.by_way_of(goal.position.after_waiting())

@@ -60,6 +60,20 @@ pub fn Light.onward(self) -> List<Light> {
   List.filled_by(Light.all.size, turns => @after(turns))
 }
 
+// Claims do the tumble's arithmetic with this constant and the next two functions. They share
+// nothing with the code above, so that one slip can't change both.
+pub const period = 8
+
+pub spec fn light_after(start: Light, turns: Int) -> Light {
+  Light.all[(Int(start) + turns).floor_mod(period)]
+}
+
+pub spec fn turns_between(start: Light, later: Light) -> Int {
+  claim 0 <= result < period and light_after(start, result) == later
+
+  (Int(later) - Int(start)).floor_mod(period)
+}
+
 // Exactly one bank of each opposite pair is lit.
 claim every light: Light, bank: Bank { light.shines_on(bank) != light.shines_on(bank.opposite()) }
 

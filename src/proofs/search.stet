@@ -2,7 +2,7 @@
 // takes at most one tumble for each fact.
 part of search
 
-spec fn sure_turns(settled: Int) -> Int { 8 * (Fact.all.size + 1 - settled) }
+spec fn sure_turns(settled: Int) -> Int { sky.period * (Fact.all.size + 1 - settled) }
 
 // The first memories are in place, and so are this many facts of the sure way, with their notes.
 spec fn has_settled(start: Position, count: Int) -> Bool {
@@ -21,26 +21,20 @@ proof fn some_way_docks(start: Position, settled: Int) {
   claim can_dock_within(start, sure_turns(settled))
 
   if settled == Fact.all.size {
-    waits = waits_for(:wary, start)
+    waits = sky.turns_between(start.light, :wary)
     prove convinces(start.drifted(waits), 0)
     waiting_first(start, waits, 1)
   } else if not hint.is_planned(Fact.all[settled]) {
     some_way_docks(start, settled + 1)
   } else {
     move = sure_move(Fact.all[settled])
-    waits = waits_for(move.light, start)
+    waits = sky.turns_between(start.light, move.light)
     there = start.drifted(waits)
     sure_move_settles(there, Fact.all[settled])
     some_way_docks(there.after(move.prompt), settled + 1)
     talking_first(there, move.prompt, sure_turns(settled + 1))
     waiting_first(start, waits, sure_turns(settled + 1) + 1)
   }
-}
-
-spec fn waits_for(light: Light, start: Position) -> Int {
-  claim 0 <= result < 8 and start.drifted(result).light == light
-
-  (Int(light) - Int(start.light)).floor_mod(8)
 }
 
 // Lights 3 and 6 have no bank in common, so one of them wakes any first memory.
@@ -97,7 +91,8 @@ proof fn waiting_first(start: Position, waits: Int, turns: Int) {
 
 // Each of a best way's waits leaves exactly one turn fewer needed.
 pub proof fn waiting_keeps_to(way: Way, start: Position, waits: Int) {
-  require way.is_best_from(start) and 0 <= waits <= waits_for(way.first_move.light, start)
+  require way.is_best_from(start)
+    and 0 <= waits <= sky.turns_between(start.light, way.first_move.light)
   claim needs(start.drifted(waits), way.turns - waits)
 
   if can_dock_within(start.drifted(waits), way.turns - waits - 1) {
@@ -107,7 +102,7 @@ pub proof fn waiting_keeps_to(way: Way, start: Position, waits: Int) {
 
 // So does its first prompt, unless that docks.
 pub proof fn talking_keeps_to(way: Way, start: Position, waits: Int) {
-  require way.is_best_from(start) and waits == waits_for(way.first_move.light, start)
+  require way.is_best_from(start) and waits == sky.turns_between(start.light, way.first_move.light)
   claim start.drifted(waits).is_convinced() == (way.turns - waits == 1)
   claim if way.turns - waits == 1 {
     way.first_move.prompt is :dock

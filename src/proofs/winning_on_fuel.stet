@@ -67,7 +67,7 @@ fn Game.take_hint_on_fuel(edit self) {
 
 spec fn Game.hinted_waits(self) -> Int {
   tank = @tank else return 0
-  (Int(tank.way.first_move.light) - Int(@station.light)).floor_mod(8)
+  sky.turns_between(@station.light, tank.way.first_move.light)
 }
 
 fn Game.wait_as_hinted_on_fuel(edit self) {
