@@ -1,5 +1,5 @@
 // The fuel for a visit in which every turn counts.
-import ./hint { Move }
+import ./move { Move }
 import ./notebook { Notebook }
 import ./search { Way }
 import ./sky { Light }

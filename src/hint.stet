@@ -7,16 +7,10 @@ part proofs/hint
 
 import ./facts { Fact }
 import ./mind { Memory }
+import ./move { Move }
 import ./notebook { Notebook }
-import ./reason { Prompt }
 import ./sky { Bank, Light }
 import ./station { Station }
-
-pub data Move { light: Light, prompt: Prompt }
-
-pub spec fn Move.is_allowed_by(self, notebook: Notebook) -> Bool {
-  if @prompt is :repeat(fact) { notebook.has(fact) } else { true }
-}
 
 // Whether the move can be made, and would add a note, store a conclusion or dock.
 pub spec fn is_useful(move: Move, station: Station, notebook: Notebook) -> Bool {

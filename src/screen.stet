@@ -2,8 +2,8 @@
 import unicode/wrapping
 import ./facts { Fact, Topic }
 import ./fuel { Tank }
-import ./hint { Move }
 import ./mind { Memory }
+import ./move { Move }
 import ./notebook { Notebook }
 import ./remarks
 import ./sky { Light }

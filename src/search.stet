@@ -3,7 +3,8 @@ part proofs/search
 
 import ./facts { Fact, Topic }
 import ./goals { Goal, convinces }
-import ./hint { Move }
+import ./hint
+import ./move { Move }
 import ./notebook { Notebook }
 import ./position { Position }
 import ./reason { Prompt }
