@@ -6,10 +6,10 @@ import ./command { Command, Until }
 import ./ending
 import ./facts { Fact }
 import ./fuel { Fuel, Shortfall, Tank }
-import ./hint
 import ./mind { Memory }
 import ./narration
 import ./notebook { Notebook }
+import ./planner
 import ./position { Position }
 import ./reason { Prompt }
 import ./screen
@@ -258,7 +258,11 @@ fn Game.give_hint(edit self) -> Text {
   claim self == Game { ..old self, hints_taken: @hints_taken }
 
   @count_hint()
-  move = @tank?.way.first_move else hint.next_move(@station, @notebook)
+  move = match @tank {
+    some(tank) => tank.way.first_move  // the search has already found it, for the gauge
+    none => planner.next_move(@station, @notebook)
+  }
+
   screen.advice(@notebook, @station.light, move)
 }
 

@@ -1,11 +1,13 @@
-// Finds the shortest ways to dock. Like the hints, this is the narrator's work.
+// Finds a shortest way to dock, which gives a game on fuel both its gauge and its hints. The
+// ordinary game gets its hints from planner.stet. This is the narrator's work, so it may look into
+// dark banks.
 part proofs/search
 
 import ./facts { Fact, Topic }
 import ./goals { Goal, convinces }
-import ./hint
 import ./move { Move }
 import ./notebook { Notebook }
+import ./planner
 import ./position { Position }
 import ./reason { Prompt }
 import ./sky { Bank, Light }

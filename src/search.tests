@@ -51,7 +51,8 @@ test "a way waits as long as it can" {
     == Move { light: :wary, prompt: :ask(:crew) }
 }
 
-// The ticket's rule for a hint, by trying each wait and each line in the real game.
+// The hint on fuel: the longest wait that keeps to a shortest way, and then the first line that
+// does. This finds it by trying each wait and each line in the real game.
 fn preferred_move(start: Game) -> Move? {
   turns = needed(start)
   for waits, light in reverse start.station.light.onward() {

@@ -38,7 +38,7 @@ pub fn lines_to_type(hint: Str) -> List<Text> {
 
 pub fn hinted_lines(edit game: Game) -> List<Text> { lines_to_type(reply_to(edit game, "hint")) }
 
-// The owner's way to dock in 14 turns.
+// A way to dock in 14 turns, which is the fewest that a new game allows.
 pub const best_play = [
   "wait for 3", "ask me", "ask crew", "ask lifeboat", "say 5", "ask docking", "say 8", "say 4",
   "ask storm", "say 16", "say 12", "say 20", "dock",

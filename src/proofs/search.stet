@@ -1,4 +1,4 @@
-// Why the search always ends. The sure way in proofs/hint.stet is open from every position, and
+// Why the search always ends. The sure way in proofs/planner.stet is open from every position, and
 // takes at most one tumble for each fact.
 part of search
 
@@ -7,10 +7,10 @@ spec fn sure_turns(settled: Int) -> Int { sky.period * (Fact.all.size + 1 - sett
 // The first memories are in place, and so are this many facts of the sure way, with their notes.
 spec fn has_settled(start: Position, count: Int) -> Bool {
   every fact: Fact {
-    if Int(fact) < count and hint.is_planned(fact) {
-      start.has_note(fact) and start.holds(fact, hint.sure_bank(fact))
+    if Int(fact) < count and planner.is_planned(fact) {
+      start.has_note(fact) and start.holds(fact, planner.sure_bank(fact))
     } else {
-      fact.is_conclusion() or start.holds(fact, hint.sure_bank(fact))
+      fact.is_conclusion() or start.holds(fact, planner.sure_bank(fact))
     }
   }
 }
@@ -24,7 +24,7 @@ proof fn some_way_docks(start: Position, settled: Int) {
     waits = sky.turns_between(start.light, :wary)
     prove convinces(start.drifted(waits), 0)
     waiting_first(start, waits, 1)
-  } else if not hint.is_planned(Fact.all[settled]) {
+  } else if not planner.is_planned(Fact.all[settled]) {
     some_way_docks(start, settled + 1)
   } else {
     move = sure_move(Fact.all[settled])
@@ -43,12 +43,12 @@ spec fn sure_move(fact: Fact) -> Move {
   if fact.origin() is some(bank) {
     Move { light: if Light.wary.shines_on(bank) { :wary } else { :fond }, prompt: :ask(fact.topic) }
   } else {
-    Move { light: hint.sure_light(fact), prompt: :repeat(hint.sure_premise(fact)) }
+    Move { light: planner.sure_light(fact), prompt: :repeat(planner.sure_premise(fact)) }
   }
 }
 
 proof fn sure_move_settles(start: Position, fact: Fact) {
-  require hint.is_planned(fact) and has_settled(start, Int(fact))
+  require planner.is_planned(fact) and has_settled(start, Int(fact))
   require start.light == sure_move(fact).light
   claim start.allows(sure_move(fact).prompt)
   claim has_settled(start.after(sure_move(fact).prompt), Int(fact) + 1)
@@ -56,8 +56,8 @@ proof fn sure_move_settles(start: Position, fact: Fact) {
   // The earlier facts stay settled.
   position.talking_loses_nothing(start, sure_move(fact).prompt)
   if fact.is_conclusion() {
-    hint.sure_way_works(fact)
-    position.repeating_works(start, hint.sure_premise(fact), fact)
+    planner.sure_way_works(fact)
+    position.repeating_works(start, planner.sure_premise(fact), fact)
   } else {
     // A first memory only has to be asked about.
     position.asking_works(start, fact)

@@ -35,7 +35,7 @@ pub fn Game.win_line_by_line(edit self) {
 }
 
 fn Game.is_told_to_wait(self) -> Bool {
-  hint.next_move(@station, @notebook).light != @station.light
+  planner.next_move(@station, @notebook).light != @station.light
 }
 
 fn Game.wait_as_hinted(edit self) {
@@ -46,10 +46,10 @@ fn Game.wait_as_hinted(edit self) {
   claim @station.memories == (old @station).memories and @notebook == old @notebook
 
   // After a hint's wait, the hint is the same move, with no wait.
-  claim hint.next_move(@station, @notebook) == hint.next_move(old @station, old @notebook)
+  claim planner.next_move(@station, @notebook) == planner.next_move(old @station, old @notebook)
   claim not @is_told_to_wait()
 
-  move = hint.next_move(@station, @notebook)
+  move = planner.next_move(@station, @notebook)
   _ = @perform(:wait(:light(move.light)))
 }
 
@@ -61,18 +61,18 @@ fn Game.take_hint(edit self) {
   claim @stage == :docked
     or left_to_learn(@station, @notebook) < left_to_learn(old @station, old @notebook)
 
-  move = hint.next_move(@station, @notebook)
+  move = planner.next_move(@station, @notebook)
   _ = @perform(:wait(:light(move.light)))
 
   // Waiting changes nothing but the light, so the move is still of use.
   prove @station.light == move.light and @station.memories == (old @station).memories
-  prove hint.is_useful(move, @station, @notebook)
+  prove planner.is_useful(move, @station, @notebook)
   spec waited = @station
   _ = @perform(:talk(move.prompt))
 
   prove if move.prompt is :repeat(said) {
     every fact: Fact {
-      if hint.can_draw(fact, said, move.light, waited) {
+      if planner.can_draw(fact, said, move.light, waited) {
         @station.memories.has(Memory { fact, bank: move.light.brightest })
       }
     }
@@ -94,14 +94,14 @@ fn Game.take_hint(edit self) {
 proof fn repeating_works(said: Fact, before: Station, after: Station) {
   require learns(:talk(:repeat(said)), before, after)
   claim every fact: Fact {
-    if hint.can_draw(fact, said, before.light, before) {
+    if planner.can_draw(fact, said, before.light, before) {
       after.memories.has(Memory { fact, bank: before.light.brightest })
     }
   }
 
   awake = before.mind()
   prove every fact: Fact {
-    if hint.can_draw(fact, said, before.light, before)
+    if planner.can_draw(fact, said, before.light, before)
         and not before.memories.has(Memory { fact, bank: before.light.brightest }) {
       reason.should_draw(awake, :repeat(said), fact)
     }

@@ -1,5 +1,5 @@
 // Why the planner always finds a way to dock.
-part of hint
+part of planner
 
 // One way to win is open in every game: draw `grown` into GRIEF, and all the rest into PROCEDURE.
 // The planner may find a shorter way, but it always finds this one.

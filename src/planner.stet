@@ -1,9 +1,11 @@
-// Finds a next move toward docking. This is the narrator's work, so it may look into dark banks.
+// Plans the hints of the ordinary game, which lead to the berth but don't count the turns. A game
+// on fuel gets its hints from search.stet. This is the narrator's work, so it may look into dark
+// banks.
 //
 // Every move that it suggests adds a note or stores a conclusion, or else docks. Neither is ever
 // undone, and waiting for a move doesn't change it, so following the hints can't go around in a
 // circle.
-part proofs/hint
+part proofs/planner
 
 import ./facts { Fact }
 import ./mind { Memory }
