@@ -54,50 +54,64 @@ pub fn parse(line: Str, notebook: Notebook) -> Command {
   if words.is_garbled(line) { fail Confusion.garbled }
 
   typed = words.split(line)
-  whole = parse_words(typed, line, notebook)
-  if whole != :hello { return whole }
-
-  // A greeting gives way to a question, a note or a request to dock, and to nothing else. That
-  // includes a misquoted note and an unclear request, which are refused as they would be alone.
-  rest = parse_words(after_greetings(typed), line, notebook) catch confusion {
-    if confusion is :unclear_request | :misquoted(_) { fail confusion }
-    return :hello
+  if typed.is_empty() {
+    return if line.contains("?") { :help } else { :blank }
   }
 
-  if rest is :talk(_) { rest } else { :hello }
+  has_question_mark = line.trim().ends_with("?")
+  if opens_with_greeting(typed) {
+    parse_after_greeting(without_greetings(typed), has_question_mark, notebook)
+  } else {
+    parse_words(typed, has_question_mark, notebook)
+  }
 }
 
+const greetings = words.split("hello hi hail")
+
+fn opens_with_greeting(typed: [Text]) -> Bool { typed is [first, ..] and greetings.has(first) }
+
 // Takes off each opening greeting, with at most one form of address.
-fn after_greetings(typed: [Text]) -> [Text] {
+fn without_greetings(typed: [Text]) -> [Text] {
   var rest = typed
-  while rest is ["hello" | "hi" | "hail", ..] {
+  while opens_with_greeting(rest) {
     rest = if rest is [_, "there" | "station" | "kittiwake", ..] { rest[2..] } else { rest[1..] }
   }
 
   rest
 }
 
-// Reads the line's words, or the last of them. The line itself is only for its question marks.
-fn parse_words(typed: [Text], line: Str, notebook: Notebook) -> Command {
+// A greeting gives way to a question, a note or a request to dock, and to nothing else. That
+// includes a misquoted note and an unclear request, which are refused as they would be alone.
+fn parse_after_greeting(rest: [Text], has_question_mark: Bool, notebook: Notebook) -> Command {
+  if rest.is_empty() { return :hello }
+
+  alone = parse_words(rest, has_question_mark, notebook) catch confusion {
+    if confusion is :unclear_request | :misquoted(_) { fail confusion }
+    return :hello
+  }
+
+  if alone is :talk(_) { alone } else { :hello }
+}
+
+fn parse_words(typed: [Text], has_question_mark: Bool, notebook: Notebook) -> Command {
   claim if succeeds and result is :talk(:repeat(fact)) | :why(fact) { notebook.has(fact) }
 
   if is_request_to_dock(typed) { return :talk(:dock) }
 
   match typed {
-    [] => if line.contains("?") { :help } else { :blank }
     ["quit" | "exit" | "q"] => :quit
     ["hint"] => :hint
     ["undo"] => :undo
     ["help" | "h"] => :help
     ["notes" | "notebook" | "n"] => :notes
     ["sky" | "chart"] => :sky
-    ["hello" | "hi" | "hail", ..] | ["say", "hello"] => :hello
+    ["say", "hello"] => :hello
     ["wait" | "w", ..] => :wait(parse_until(typed[1..]))
     ["why", number] if is_number(number) => :why(find_note(typed[1..], notebook))
     ["tell", "me", ..] | ["ask", "me", _, ..] => :talk(:ask(find_topic(typed[2..])))
     ["say" | "repeat" | "tell", ..] => :talk(:repeat(find_note(typed[1..], notebook)))
     ["you", "said", ..] => :talk(:repeat(find_note(typed[2..], notebook)))
-    else => :talk(parse_speech(typed, line.trim().ends_with("?"), notebook))
+    else => :talk(parse_speech(typed, has_question_mark, notebook))
   }
 }
 
@@ -137,8 +151,8 @@ const requests = [
   "requesting permission to dock",
 ]
 
-const courtesies = [
-  "hello", "hi", "hail", "kittiwake", "please", "now", "i am crew", "i m crew", "i am your crew",
+const courtesies: List<Text> = greetings + [
+  "kittiwake", "please", "now", "i am crew", "i m crew", "i am your crew",
   "i m your crew", "i am tamsin", "i m tamsin", "this is tamsin",
 ]
 
