@@ -108,6 +108,7 @@ fn parse_words(typed: [Text], has_question_mark: Bool, notebook: Notebook) -> Co
     ["say", "hello"] => :hello
     ["wait" | "w", ..] => :wait(parse_until(typed[1..]))
     ["why", number] if is_number(number) => :why(find_note(typed[1..], notebook))
+    // In "ask me about the storm", "me" isn't the topic, as it is in "ask me" alone.
     ["tell", "me", ..] | ["ask", "me", _, ..] => :talk(:ask(find_topic(typed[2..])))
     ["say" | "repeat" | "tell", ..] => :talk(:repeat(find_note(typed[1..], notebook)))
     ["you", "said", ..] => :talk(:repeat(find_note(typed[2..], notebook)))
@@ -118,12 +119,12 @@ fn parse_words(typed: [Text], has_question_mark: Bool, notebook: Notebook) -> Co
 // Reads a line that doesn't begin with a command, as a question or a statement.
 fn parse_speech(typed: [Text], has_question_mark: Bool, notebook: Notebook) -> Prompt {
   is_question = typed.first() is some(first) and question_words.has(first)
-  is_rule = words.spaced(typed).contains(" crew may dock ")
-  if typed.has("dock") and not is_question and not is_rule { fail Confusion.unclear_request }
-  if is_question or has_question_mark { return :ask(find_topic(typed)) }
-  if typed is [only] and topic_of(typed) is some(topic) and not is_number(only) {
-    return :ask(topic)
+  if typed.has("dock") and not is_question and not quotes_docking_rule(typed) {
+    fail Confusion.unclear_request
   }
+
+  if is_question or has_question_mark { return :ask(find_topic(typed)) }
+  if typed.size == 1 and topic_of(typed) is some(topic) { return :ask(topic) }
 
   :repeat(find_note(typed, notebook) catch :not_in_notes {
     fail if typed.all(word => is_number(word)) {
@@ -133,6 +134,9 @@ fn parse_speech(typed: [Text], has_question_mark: Bool, notebook: Notebook) -> P
     }
   })
 }
+
+// The docking rule has "dock" in it, but a pilot who repeats it isn't trying to ask for the berth.
+fn quotes_docking_rule(typed: [Text]) -> Bool { words.spaced(typed).contains(" crew may dock ") }
 
 // These two lists are spelled as words.split leaves them, so "I'd" is "i d".
 const requests = [

@@ -42,31 +42,24 @@ pub fn keywords(words: [Text]) -> List<Text> {
   words.filter(word => not fillers.has(word)).map(word => copy word.trim_suffix("s"))
 }
 
-// A statement with one of these has to be said in full, since a part can mean something else.
-const strict_words = split("if until never")
-
-// Each of these denies the rest of its sentence. The "t" is from "n't".
-const denials = split("nobody t gone")
-
-// Whether a phrase that's made of the statement's words isn't all of a strict one, or drops or
-// moves a denial, as "I called" does with "Nobody has ever called". A lone word only names a
-// statement.
+// Whether a phrase that's made of the statement's words could mean something else. A lone word only
+// names a statement, so it's never a misquote.
 pub fn misquotes(phrase: [Text], statement: Str) -> Bool {
-  if phrase is [_] | ["the", _] | ["won", "t"] { return false }
+  if is_lone_word(phrase) { return false }
 
   whole = keywords(split(statement))
-  if whole.any(word => strict_words.has(word)) { return not is_in_full(phrase, whole) }
-
-  said = keywords(phrase)
-  for sentence in statement.split('.') {
-    original = keywords(split(sentence))
-    for at, word in original {
-      if denials.has(word) and not keeps_denial(said, word, original[at + 1..]) { return true }
-    }
+  if is_strict(whole) {
+    not is_in_full(phrase, whole)
+  } else {
+    not keeps_denials(phrase, statement)
   }
-
-  false
 }
+
+// "Won't" is one word to the player, though split cuts it in two at the apostrophe.
+fn is_lone_word(phrase: [Text]) -> Bool { phrase is [_] | ["the", _] | ["won", "t"] }
+
+// A strict statement has to be said in full, since a part can mean something else.
+fn is_strict(whole: [Text]) -> Bool { whole.any(word => word is "if" | "until" | "never") }
 
 // Whether the phrase has just these keywords, in order. "You are" may stand for "I am".
 fn is_in_full(phrase: [Text], whole: [Text]) -> Bool {
@@ -79,6 +72,23 @@ fn is_in_full(phrase: [Text], whole: [Text]) -> Bool {
   }
 
   said == whole
+}
+
+// Each of these denies the rest of its sentence. The "t" is from "n't".
+const denials = split("nobody t gone")
+
+// Whether the phrase neither drops nor moves a denial. "I called" drops that of "Nobody has ever
+// called".
+fn keeps_denials(phrase: [Text], statement: Str) -> Bool {
+  said = keywords(phrase)
+  for sentence in statement.split('.') {
+    original = keywords(split(sentence))
+    for at, word in original {
+      if denials.has(word) and not keeps_denial(said, word, original[at + 1..]) { return false }
+    }
+  }
+
+  true
 }
 
 // Whether none of the denied words is said ahead of the denial, and no other word comes next.
