@@ -164,3 +164,20 @@ game, and what the reply quotes. The rest is only tested.
   through some 400,000 muddled games found was a long wait of 0.4 s, which test/fuel.sh plays.
 - **The program as a whole.** Tests check the command line, the opening, the endings, and reading and
   writing the terminal.
+
+## Finding your way in the code
+Start at `Game.play` in src/game.stet, which takes a line and returns the text to print.
+
+| In src/ | What it does |
+|-|-|
+| command.stet, words.stet | They read a line as a command. |
+| facts.stet, sky.stet | They hold the story and the tumble. |
+| station.stet, mind.stet, reason.stet | They keep the memories, and draw conclusions from the lit ones. |
+| voice.stet, manner.stet, remarks.stet | They have the station's words. |
+| narration.stet, ending.stet, screen.stet | They have the narrator's words and the layout. |
+| planner.stet | It gives the hints of the ordinary game. |
+| search.stet, position.stet | They give the hints and the gauge on fuel, from a fast copy of the rules. |
+| game_spec.stet, proofs/ | They say what each command should do, and why the claims hold. |
+| play/, visits.tests | They have the tests that play the game, by subject, and their shared helpers. |
+
+To check a change, run `stet prove --thorough`, and then `stet test --thorough --scripts`.
