@@ -69,21 +69,12 @@ proof fn notes_keep_step(
   claim notebook.is_complete()
   claim takes_just_the_notes(prompt, before.station, before.notebook, notebook)
 
-  // The station holds all that was noted before, and all that this reply quotes.
-  awake = before.station.mind()
-  prove every memory: Memory {
-    if before.notebook.lists(memory) { station.memories.has(memory) }
-  }
-
-  prove every drawn in conclusions {
-    station.memories.has(Memory { fact: drawn.fact, bank: awake.light.brightest })
-  }
-
+  // The station holds all that this reply quotes.
   prove every line in lines {
     if line.memory() is some(memory) { station.memories.has(memory) }
   }
 
-  reply_quotes_what_it_should(awake, prompt, conclusions, lines)
+  reply_quotes_what_it_should(before.station.mind(), prompt, conclusions, lines)
   quotes_become_notes(before, prompt, lines, notebook)
 
   // The reply has each new conclusion and its premises, so the notes do too.
@@ -91,7 +82,6 @@ proof fn notes_keep_step(
     every premise in drawn.premises { notebook.has(premise.fact) }
   }
 
-  prove every drawn in conclusions { notebook.has_premises_of(drawn.fact) }
   notes_are_complete(notebook, station)
 }
 
@@ -181,10 +171,6 @@ proof fn talking_misses_no_note(
     if before.has(fact) or (prompt == :ask(fact.topic) and station.wakes(fact, station.light)) {
       after.has(fact)
     }
-  }
-
-  prove every fact: Fact {
-    reason.is_lit(station.mind(), fact) == station.wakes(fact, station.light)
   }
 }
 
