@@ -162,6 +162,8 @@ const courtesies: List<Text> = greetings + [
 
 // Docking ends the game, so a request has to be all that the line says, apart from courtesies.
 fn is_request_to_dock(typed: [Text]) -> Bool {
+  if not typed.has("dock") { return false }
+
   var rest = words.spaced(typed)
   for courtesy in courtesies { rest = rest.replace(" {courtesy} ", " ") }
   requests.has(rest.trim())
