@@ -9,8 +9,8 @@
 6. It lets me dock when I've convinced it, and never before.
 7. I can repeat only what the station has said, and each of my notes is something that it holds.
 8. It never takes up a fear while a lit conclusion contradicts it.
-9. A line that's refused changes nothing, and `undo` passes over it. That goes for a garbled or
-   unclear line, a misquoted note, and an `undo` that can't be done.
+9. A garbled or unclear line, a misquoted note or a refused `undo` changes nothing, and a later `undo`
+   passes over it.
 10. After an `undo` that works, the game goes on just as if I'd never typed that line, apart from the
     count of hints, and that there's nothing more to take back.
 11. Without `--fuel`, nothing that I say can make the game impossible to win. With it, the game goes
@@ -55,7 +55,8 @@ These are the ones that neither SPEC.md nor README.md gives.
   outside ASCII other than ‘ ’ “ ” – — and …, or a "-" straight before a digit. The game says so,
   and shows the status. A byte-order mark at the very start of the input isn't part of a line.
 - Capitals don't matter. Punctuation separates words, but a colon stays with the number before it,
-  as in 04:12. A closing "?" turns a statement into a question, and a "?" with no words is `help`.
+  as in 04:12. A closing "?" makes a question of a line that doesn't begin with a command, and a "?"
+  with no words is `help`.
 - A line can repeat only one statement.
 - A word that names a note may have "the" before it. "Won't" alone counts as one word.
 - Where "you are" may stand for "I am" in a note, "am" can't just be left out.
